@@ -1,0 +1,14 @@
+# Notes
+
+## Open questions
+- Does a program ever need several heaps at once? SPEC.md speaks of one, so a link doesn't say which
+  heap made it, and giving it to another heap isn't reliably caught.
+
+## Rules that must always hold
+1. If my link is marked unique, nobody else has a live link to my board.
+2. A board that I can still reach is never freed, and its slot is never given to anyone else.
+3. I see exactly the board that I'd see if every move made a copy.
+4. A link that's been used up never reads, changes or frees a board again.
+5. No room is lost: dropping a unique link frees its slot at once, and a sweep frees every board
+   that my links don't reach.
+6. A move or an addition that's refused changes nothing.
