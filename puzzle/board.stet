@@ -1,0 +1,90 @@
+// A board of the fifteen puzzle, as a plain value.
+
+const side = 4
+const cell_count = side * side
+
+// Cells are numbered row by row, from the top left.
+pub type Cell = Int where 0 <= it < cell_count
+
+// Tile 0 is the blank.
+pub type Tile = Int where 0 <= it < cell_count
+
+// The way that the blank goes in a move. The tile that was there slides the other way.
+pub table Direction | row_step: Int | column_step: Int {
+  up                | -1            | 0
+  down              | 1             | 0
+  left              | 0             | -1
+  right             | 0             | 1
+}
+
+pub table Direction.opposite(self) -> Direction {
+  :up    => :down
+  :down  => :up
+  :left  => :right
+  :right => :left
+}
+
+// Returns the next cell in this direction, or none at the edge of the board.
+pub fn Direction.step_from(self, cell: Cell) -> Cell? {
+  row = cell / side + @row_step
+  column = cell % side + @column_step
+  if 0 <= row < side and 0 <= column < side { row * side + column } else { none }
+}
+
+// Each cell has four bits, and cell 0 has the lowest.
+pub type Board { bits: u64 }
+
+Board is Equal
+
+// The tiles are in order, with the blank last.
+pub fn Board.solved() -> Board { Board { bits: 0x0fed_cba9_8765_4321 } }
+
+// Makes a board from its tiles, row by row. Returns none unless they're 0 to 15, once each.
+pub fn Board.of(tiles: [Int]) -> Board? {
+  if tiles.size != cell_count { return none }
+
+  var bits: u64 = 0, is_placed = [false; cell_count]
+  for cell, number in tiles {
+    tile = try Tile.of(number)
+    if is_placed[tile] { return none }
+    is_placed[tile] = true
+    bits |= u64(tile) << (4 * cell)
+  }
+
+  Board { bits }
+}
+
+pub fn Board.tile(self, cell: Cell) -> Tile { Int((@bits >> (4 * cell)) & 15) }
+
+// Returns the cell that has no tile.
+pub fn Board.blank(self) -> Cell {
+  // Subtracting 1 from every cell at once turns on the top bit of the one that held 0. The borrow
+  // can do the same to later cells, but not to earlier ones.
+  borrows = (@bits -% 0x1111_1111_1111_1111) & ~@bits & 0x8888_8888_8888_8888
+  borrows.trailing_zeros() / 4
+}
+
+// Returns the board after a move, or none if the blank would go over the edge.
+pub fn Board.moved(self, direction: Direction) -> Board? {
+  blank = @blank()
+  target = try direction.step_from(blank)
+  tile = u64(@tile(target))
+  Board { bits: @bits ^ (tile << (4 * target)) ^ (tile << (4 * blank)) }
+}
+
+// A board prints as four rows, with a dot for the blank.
+Board is Shown {
+  fn text(self) -> Text {
+    var text = ""
+    for cell in 0..cell_count {
+      if cell > 0 {
+        text.push(if cell % side == 0 { '\n' } else { ' ' })
+      }
+
+      tile = @tile(cell)
+      text.add(if tile == 0 { " ." } else { "{tile}".pad_start(2) })
+    }
+
+    text
+  }
+}

@@ -1,0 +1,35 @@
+import ./plain
+
+const in_order: List<Int> = [1, 2, 3, 4, 5, 6, 7, 8, 9, 10, 11, 12, 13, 14, 15, 0]
+
+expect Board.of(in_order) == Board.solved()
+
+test "a board prints as four rows" {
+  board = Board.solved().moved(:up) else panic("the blank is in the bottom row")
+  expect "{board}" == " 1  2  3  4\n 5  6  7  8\n 9 10 11  .\n13 14 15 12"
+}
+
+test "a board needs sixteen tiles" {
+  expect Board.of(in_order[..each(0..16)]) is none
+  expect Board.of(in_order + [0]) is none
+}
+
+test "a tile that's repeated or out of range is refused" {
+  var tiles = copy in_order
+  tiles[each(1..16)] = each(1, -1, 16, Int.min_value(), Int.max_value())
+  expect Board.of(tiles) is none
+}
+
+test "a board agrees with a list of tiles, wherever the blank is" (seed: u64) {
+  var tiles = plain.shuffled(seed)
+  for blank in 0..16 {
+    tiles.swap(blank, tiles.find(0) else panic("every board has a blank"))
+    board = plain.board_of(tiles)
+    expect plain.tiles_of(board) == tiles and board.blank() == blank
+    for direction in Direction.all {
+      after = board.moved(direction)
+      expect after.map(moved => plain.tiles_of(moved)) == plain.moved(tiles, direction)
+      if after is some(moved) { expect moved.moved(direction.opposite()) == board }
+    }
+  }
+}
