@@ -29,25 +29,37 @@ Refusal is Shown {
 const shared_bit: u64 = 1
 
 // Refers to a board in the heap that made it. The lowest bit is set if the link is shared, and the
-// rest are the board's slot. The type is unique, because a copy that the heap didn't know about
+// rest are the board's address. The type is unique, because a copy that the heap didn't know about
 // would make that bit wrong.
 pub unique type Link { bits: u64 }
 
 pub fn Link.is_unique(self) -> Bool { (@bits & shared_bit) == 0 }
 
+fn Link.address(self) -> Int { Int(@bits >> 1) }
+
 // The type is unique, because a link would be live in both copies of a heap.
 pub unique type BoardHeap {
   boards: List<Board>,
 
+  // A board's address is this plus its slot. Each sweep moves on to addresses that have never been
+  // used, so a link that it wasn't shown can't be mistaken for a live one. That uses up one address
+  // for each slot swept, so the 2^63 of them last for decades of nothing but sweeping.
+  first_address: Int = 0,
+
   // A stack of the free slots. Only the first free_count items mean anything.
   free_slots: List<u32>,
   pub readonly free_count: Size,
+
+  // Scratch space for a sweep. Between sweeps, it's all false.
+  is_marked: List<Bool>,
 
   // Moves through a unique link, each of which is a copy avoided.
   pub readonly moves_in_place: Int = 0,
 
   // Moves through a shared link.
   pub readonly moves_copied: Int = 0,
+
+  pub readonly sweep_count: Int = 0,
 }
 
 // Makes an empty heap. This is the only call that allocates memory.
@@ -56,10 +68,17 @@ pub fn BoardHeap.new(capacity: Capacity) -> BoardHeap {
     boards: List.filled(capacity, Board.solved()),
     free_slots: List.filled_by(capacity, slot => u32(slot)),
     free_count: capacity,
+    is_marked: List.filled(capacity, false),
   }
 }
 
 pub fn BoardHeap.capacity(self) -> Size { @boards.size }
+
+// Whether every sweep since the link was made has kept it. Using a link that isn't live is a bug
+// in the caller, and panics.
+pub fn BoardHeap.is_live(self, link: Link) -> Bool {
+  0 <= link.address() - @first_address < @boards.size
+}
 
 // Stores a board, and returns a unique link to it.
 pub fn BoardHeap.add(edit self, start: Board) -> Link fails Refusal {
@@ -67,13 +86,15 @@ pub fn BoardHeap.add(edit self, start: Board) -> Link fails Refusal {
   @free_count -= 1
   slot = @free_slots[@free_count]
   @boards[slot] = start
-  Link { bits: u64(slot) << 1 }
+  Link { bits: u64(@first_address + slot) << 1 }
 }
 
 pub fn BoardHeap.board(self, link: Link) -> Board { @boards[@slot_of(link)] }
 
 // Marks the link as shared, and returns a second shared link to the same board.
 pub fn BoardHeap.duplicate(self, edit link: Link) -> Link {
+  require @is_live(link), "the link isn't live"
+
   link.bits |= shared_bit
   Link { bits: link.bits }
 }
@@ -92,8 +113,8 @@ pub fn BoardHeap.move(edit self, edit link: Link, direction: Direction) fails Re
   }
 }
 
-// Uses up a link. If it's unique, its slot is free at once. A shared board stays, because one bit
-// can't tell whether this was its last link.
+// Uses up a link. If it's unique, its slot is free at once. A shared board waits for a sweep,
+// because one bit can't tell whether this was its last link.
 pub fn BoardHeap.drop(edit self, take link: Link) {
   slot = @slot_of(link)
   if link.is_unique() {
@@ -102,4 +123,52 @@ pub fn BoardHeap.drop(edit self, take link: Link) {
   }
 }
 
-fn BoardHeap.slot_of(self, link: Link) -> Int { Int(link.bits >> 1) }
+// Frees every board that these links don't reach. All other links stop being live.
+pub fn BoardHeap.sweep(edit self, edit live: [Link]) {
+  @sweep_with((edit marker) => for edit link in live { marker.keep(edit link) })
+}
+
+// The same as sweep, for links that aren't all in one list. The closure calls keep on each of them.
+pub fn BoardHeap.sweep_with(edit self, keep_live_links: fn(edit Marker)) {
+  var marker = Marker { first_address: @first_address, is_marked: replace(edit @is_marked, []) }
+  keep_live_links(edit marker)
+  @is_marked = take marker.is_marked
+  @free_count = collect_unmarked(edit @is_marked, edit @free_slots)
+  @first_address += @boards.size
+  @sweep_count += 1
+}
+
+// Records which links a sweep has to keep.
+pub unique type Marker { first_address: Int, is_marked: List<Bool> }
+
+// Keeps a link and its board alive. Keeping a link twice in one sweep is the same as once.
+pub fn Marker.keep(edit self, edit link: Link) {
+  require 0 <= link.address() - @first_address < 2 * @is_marked.size, "the link isn't live"
+
+  capacity = @is_marked.size
+  slot = link.address() - @first_address
+  if slot >= capacity { return }  // It already has its new address.
+  @is_marked[slot] = true
+  link.bits += u64(capacity) << 1
+}
+
+// Puts the unmarked slots at the start of free_slots, clears the marks, and returns the count.
+fn collect_unmarked(edit is_marked: [Bool], edit free_slots: [u32]) -> Size {
+  require free_slots.size == is_marked.size
+
+  // Every slot is stored, and only an unmarked one is counted, so there's no branch to mispredict.
+  var count = 0
+  for slot, marked in is_marked {
+    free_slots[count] = u32(slot)
+    count += Int(not marked)
+  }
+
+  is_marked.fill(false)
+  count
+}
+
+fn BoardHeap.slot_of(self, link: Link) -> Int {
+  require @is_live(link), "the link isn't live"
+
+  link.address() - @first_address
+}

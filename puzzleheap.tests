@@ -1,3 +1,6 @@
+import sim
+import tasks
+
 const solved = Board.solved()
 
 // The solved board after some moves, worked out without a heap.
@@ -72,4 +75,64 @@ test "a heap holds exactly as many boards as its capacity" {
 test "a refusal says what's wrong" {
   expect "{Refusal.full}" == "the heap has no free slot"
   expect "{Refusal.off_board}" == "the blank would go over the edge of the board"
+}
+
+test "a sweep frees a shared board only when its last link has gone" {
+  var heap = BoardHeap.new(1), links: List<Link> = [heap.add(solved)]
+  second = heap.duplicate(edit links[0])
+  heap.drop(second)
+  heap.sweep(edit links)
+  expect heap.free_count == 0 and heap.board(links[0]) == solved
+
+  heap.drop(links.remove(0))
+  expect heap.free_count == 0
+  heap.sweep(edit links)
+  expect heap.free_count == 1 and heap.sweep_count == 2
+}
+
+test "a move that found the heap full works after a sweep" {
+  var heap = BoardHeap.new(2), first = heap.add(solved), second = heap.duplicate(edit first)
+  _ = heap.add(solved)  // This link is lost without being dropped.
+  expect heap.move(edit second, :up) fails :full
+
+  heap.sweep_with((edit marker) => {
+    marker.keep(edit first)
+    marker.keep(edit second)
+  })
+
+  heap.move(edit second, :up)
+  expect heap.board(first) == solved and heap.board(second) == after([:up])
+}
+
+test "keeping a link twice is the same as keeping it once" {
+  var heap = BoardHeap.new(2), link = heap.add(after([:up]))
+  heap.sweep_with((edit marker) => for _ in 0..2 { marker.keep(edit link) })
+  expect heap.board(link) == after([:up]) and link.is_unique() and heap.free_count == 1
+}
+
+type Use = read_board | duplicate | move | drop | keep
+
+// Uses a link after two sweeps. If they left it out, another board has taken its slot.
+fn use_after_sweeps(use: Use, is_kept: Bool) {
+  var heap = BoardHeap.new(1), link = heap.add(solved)
+  for _ in 0..2 {
+    heap.sweep_with((edit marker) => if is_kept { marker.keep(edit link) })
+  }
+
+  if not is_kept { _ = heap.add(after([:up])) }
+  match use {
+    :read_board => _ = heap.board(link)
+    :duplicate => _ = heap.duplicate(edit link)
+    :move => heap.move(edit link, :left)
+    :drop => heap.drop(link)
+    :keep => heap.sweep_with((edit marker) => marker.keep(edit link))
+  }
+}
+
+test "a link that a sweep left out panics, and can't reach its slot's next board" {
+  use = each(Use.all)
+  expect use_after_sweeps(use, true) succeeds
+
+  sim.allow_panics(1)
+  expect tasks.isolated(() => use_after_sweeps(use, false)) fails tasks.StopReport { .. }
 }
