@@ -1,0 +1,165 @@
+// Runs the heap beside a plain model in which every move copies, and compares them after each step.
+import puzzleheap { BoardHeap, Direction, Link }
+import random
+import ../puzzle/plain
+
+// A step's u8 picks one of the holders.
+type Step =
+  | add(u64)
+  | duplicate(u8)
+  | move(u8, Direction)
+  | drop(u8)
+  | lose(u8)  // The link goes away without the heap being told.
+  | sweep
+  | sweep_without(u8)  // The caller still has the link, but leaves it out.
+
+// Each holder has its own tiles. Holders with the same board_id should be sharing a slot.
+data Holder { tiles: List<Int>, board_id: Int, is_unique: Bool }
+
+type World {
+  heap: BoardHeap,
+  links: List<Link> = [],
+  retired: List<Link> = [],
+
+  // The model, where holders[i] stands for links[i].
+  capacity: Int,
+  holders: List<Holder> = [],
+  stored_ids: Set<Int> = Set(),
+  next_id: Int = 0,
+  moves_in_place: Int = 0,
+  moves_copied: Int = 0,
+}
+
+fn World.new(capacity: u8) -> World { World { heap: BoardHeap.new(capacity), capacity } }
+
+fn World.is_full(self) -> Bool { @stored_ids.size == @capacity }
+
+fn World.new_holder(edit self, tiles: [Int]) -> Holder {
+  @next_id += 1
+  @stored_ids.add(@next_id)
+  Holder { tiles: copy tiles, board_id: @next_id, is_unique: true }
+}
+
+fn World.add(edit self, tiles: [Int]) {
+  if @is_full() {
+    expect @heap.add(plain.board_of(tiles)) fails :full
+    return
+  }
+
+  @links.push(@heap.add(plain.board_of(tiles)))
+  holder = @new_holder(tiles)
+  @holders.push(holder)
+}
+
+fn World.duplicate(edit self, at: Int) {
+  second = @heap.duplicate(edit @links[at])
+  @links.push(second)
+  @holders[at].is_unique = false
+  @holders.push(@holders[at])
+}
+
+fn World.move(edit self, at: Int, direction: Direction) {
+  tiles = plain.moved(@holders[at].tiles, direction) else {
+    expect @heap.move(edit @links[at], direction) fails :off_board
+    return
+  }
+
+  if @holders[at].is_unique {
+    @heap.move(edit @links[at], direction)
+    @holders[at].tiles = tiles
+    @moves_in_place += 1
+  } else if @is_full() {
+    expect @heap.move(edit @links[at], direction) fails :full
+  } else {
+    @heap.move(edit @links[at], direction)
+    holder = @new_holder(tiles)
+    @holders[at] = holder
+    @moves_copied += 1
+  }
+}
+
+fn World.drop(edit self, at: Int) {
+  holder = @holders[at]
+  if holder.is_unique { _ = @stored_ids.swap_remove(holder.board_id) }
+  link = @remove(at)
+  @heap.drop(link)
+}
+
+fn World.remove(edit self, at: Int) -> Link {
+  _ = @holders.remove(at)
+  @links.remove(at)
+}
+
+fn World.sweep(edit self) {
+  @heap.sweep(edit @links)
+  @stored_ids = Set.of(@holders.map(holder => holder.board_id))
+}
+
+fn World.pick(self, pick: u8) -> Int? {
+  if @holders.is_empty() { none } else { Int(pick) % @holders.size }
+}
+
+fn World.take_step(edit self, step: Step) {
+  match step {
+    :add(seed) => @add(plain.shuffled(seed))
+    :duplicate(pick) => if @pick(pick) is some(at) { @duplicate(at) }
+    :move(pick, direction) => if @pick(pick) is some(at) { @move(at, direction) }
+    :drop(pick) => if @pick(pick) is some(at) { @drop(at) }
+    :lose(pick) => if @pick(pick) is some(at) { _ = @remove(at) }
+    :sweep => @sweep()
+    :sweep_without(pick) => if @pick(pick) is some(at) {
+      link = @remove(at)
+      @retired.push(link)
+      @sweep()
+    }
+  }
+
+  @compare()
+}
+
+fn World.compare(self) {
+  for at, holder in @holders {
+    expect plain.tiles_of(@heap.board(@links[at])) == holder.tiles
+    expect @links[at].is_unique() == holder.is_unique
+    if @links[at].is_unique() {
+      expect @holders.count(other => other.board_id == holder.board_id) == 1
+    }
+  }
+
+  expect @retired.all(link => not @heap.is_live(link))
+  expect @heap.free_count == @capacity - @stored_ids.size
+  expect @heap.moves_in_place == @moves_in_place and @heap.moves_copied == @moves_copied
+}
+
+// Overwrites every free slot, which would show if a board that's still held had been freed.
+fn World.fill_up(edit self) {
+  while not @is_full() { @take_step(:add(u64(@next_id))) }
+}
+
+type SmallCapacity = u8 where it <= 6
+
+test "the heap agrees with the model" (capacity: SmallCapacity, steps: List<Step>) {
+  var world = World.new(capacity)
+  for step in steps { world.take_step(step) }
+  world.fill_up()
+}
+
+test "the heap agrees with the model through a long run" {
+  capacity = each(1, 2, 7, 40)
+  var world = World.new(u8(capacity)), rng = random.new(u64(capacity))
+  for _ in 0..3000 {
+    pick = u8(rng.below(256))
+    world.take_step(match rng.below(100) {
+      0..=9 => :add(u64(pick))
+      10..=27 => :duplicate(pick)
+      28..=67 => :move(pick, Direction.all[rng.below(4)])
+      68..=91 => :drop(pick)
+      92..=94 => :lose(pick)
+      95..=97 => :sweep
+      else => :sweep_without(pick)
+    })
+  }
+
+  world.fill_up()
+  expect world.moves_in_place > 0 and (capacity == 1 or world.moves_copied > 0)
+}
