@@ -57,19 +57,42 @@ pub fn Board.of(tiles: [Int]) -> Board? {
 pub fn Board.tile(self, cell: Cell) -> Tile { Int((@bits >> (4 * cell)) & 15) }
 
 // Returns the cell that has no tile.
-pub fn Board.blank(self) -> Cell {
-  // Subtracting 1 from every cell at once turns on the top bit of the one that held 0. The borrow
-  // can do the same to later cells, but not to earlier ones.
-  borrows = (@bits -% 0x1111_1111_1111_1111) & ~@bits & 0x8888_8888_8888_8888
-  borrows.trailing_zeros() / 4
-}
+pub fn Board.blank(self) -> Cell { @blank_top_bit().trailing_zeros() / 4 }
 
 // Returns the board after a move, or none if the blank would go over the edge.
 pub fn Board.moved(self, direction: Direction) -> Board? {
-  blank = @blank()
-  target = try direction.step_from(blank)
-  tile = u64(@tile(target))
-  Board { bits: @bits ^ (tile << (4 * target)) ^ (tile << (4 * blank)) }
+  top_bit = @blank_top_bit()
+  if (top_bit & edge_toward(direction)) != 0 { return none }
+
+  // Rotating the board lines the tile up with the blank, so no cell's number is ever worked out.
+  rotation = rotation_toward(direction)
+  blank_mask = (top_bit <<% 1) -% (top_bit >> 3)
+  arrived = @bits.rotate_right(rotation) & blank_mask
+  Board { bits: @bits ^ arrived ^ arrived.rotate_left(rotation) }
+}
+
+// Returns a word with just the highest of the blank's four bits set.
+fn Board.blank_top_bit(self) -> u64 {
+  // Subtracting 1 from every cell at once turns on the top bit of the one that held 0. The borrow
+  // can do the same to later cells, but not to earlier ones, so the lowest is the one to keep.
+  borrows = (@bits -% 0x1111_1111_1111_1111) & ~@bits & 0x8888_8888_8888_8888
+  borrows & (0 -% borrows)
+}
+
+// The bits of the cells that have no neighbor in a direction.
+table edge_toward(direction: Direction) -> u64 {
+  :up    => 0x0000_0000_0000_ffff
+  :down  => 0xffff_0000_0000_0000
+  :left  => 0x000f_000f_000f_000f
+  :right => 0xf000_f000_f000_f000
+}
+
+// The rotation to the left that takes a cell's bits to its neighbor's.
+table rotation_toward(direction: Direction) -> Int {
+  :up    => 48
+  :down  => 16
+  :left  => 60
+  :right => 4
 }
 
 // A board prints as four rows, with a dot for the blank.
