@@ -50,7 +50,7 @@ pub unique type BoardHeap {
   free_slots: List<u32>,
   pub readonly free_count: Size,
 
-  // Scratch space for a sweep. Between sweeps, it's all false.
+  // Scratch space, so that a sweep needn't allocate.
   is_marked: List<Bool>,
 
   // Moves through a unique link, each of which is a copy avoided.
@@ -61,6 +61,8 @@ pub unique type BoardHeap {
 
   pub readonly sweep_count: Int = 0,
 }
+  claim @free_slots.size == @boards.size and @is_marked.size == @boards.size
+  claim @free_count <= @boards.size and @first_address >= 0
 
 // Makes an empty heap. This is the only call that allocates memory.
 pub fn BoardHeap.new(capacity: Capacity) -> BoardHeap {
@@ -82,6 +84,19 @@ pub fn BoardHeap.is_live(self, link: Link) -> Bool {
 
 // Stores a board, and returns a unique link to it.
 pub fn BoardHeap.add(edit self, start: Board) -> Link fails Refusal {
+  claim never allocates
+  claim fails == (old @free_count == 0)
+  claim if succeeds {
+    result.is_unique() and @board(result) == start and @free_count == old @free_count - 1
+  }
+
+  claim if fails { identical(self, old self) }
+
+  // It never takes a slot that's in use.
+  claim every slot in 0..@boards.size {
+    if not (old self).is_free(slot) { @boards[slot] == old @boards[slot] }
+  }
+
   if @free_count == 0 { fail :full }
   @free_count -= 1
   slot = @free_slots[@free_count]
@@ -95,6 +110,9 @@ pub fn BoardHeap.board(self, link: Link) -> Board { @boards[@slot_of(link)] }
 pub fn BoardHeap.duplicate(self, edit link: Link) -> Link {
   require @is_live(link), "the link isn't live"
 
+  claim not link.is_unique() and not result.is_unique()
+  claim link.address() == (old link).address() and result.address() == link.address()
+
   link.bits |= shared_bit
   Link { bits: link.bits }
 }
@@ -102,6 +120,24 @@ pub fn BoardHeap.duplicate(self, edit link: Link) -> Link {
 // Moves the blank, and leaves the link unique and leading to the board after the move. No other
 // link sees a change. It takes a free slot only if the link was shared.
 pub fn BoardHeap.move(edit self, edit link: Link, direction: Direction) fails Refusal {
+  spec after_move = (old self).board(old link).moved(direction)
+
+  claim never allocates
+  claim fails == (after_move is none or (not (old link).is_unique() and old @free_count == 0))
+  claim if succeeds { link.is_unique() and @board(link) == after_move }
+  claim if succeeds {
+    @free_count == old @free_count - Int(not (old link).is_unique())
+  }
+
+  claim if fails { identical(self, old self) and identical(link, old link) }
+
+  // The only board in use that can change is a unique link's own.
+  claim every slot in 0..@boards.size {
+    if not (old self).is_free(slot) and @boards[slot] != old @boards[slot] {
+      (old link).is_unique() and (old link).address() == @first_address + slot
+    }
+  }
+
   slot = @slot_of(link)
   after = @boards[slot].moved(direction) else fail :off_board
   if link.is_unique() {
@@ -116,6 +152,17 @@ pub fn BoardHeap.move(edit self, edit link: Link, direction: Direction) fails Re
 // Uses up a link. If it's unique, its slot is free at once. A shared board waits for a sweep,
 // because one bit can't tell whether this was its last link.
 pub fn BoardHeap.drop(edit self, take link: Link) {
+  claim never allocates
+  claim @free_count == old @free_count + Int((old link).is_unique())
+  claim @boards == old @boards
+
+  // The only slot that it can free is a unique link's own.
+  claim every slot in 0..@boards.size {
+    if @is_free(slot) and not (old self).is_free(slot) {
+      (old link).is_unique() and (old link).address() == @first_address + slot
+    }
+  }
+
   slot = @slot_of(link)
   if link.is_unique() {
     @free_slots[@free_count] = u32(slot)
@@ -125,15 +172,32 @@ pub fn BoardHeap.drop(edit self, take link: Link) {
 
 // Frees every board that these links don't reach. All other links stop being live.
 pub fn BoardHeap.sweep(edit self, edit live: [Link]) {
+  require live.all(link => @is_live(link)), "a link isn't live"
+
+  claim never allocates
+
+  // Each link stays live, keeps its bit and its board, and its slot isn't freed.
+  tested claim every at, link in live {
+    @board(link) == (old self).board((old live)[at])
+      and link.is_unique() == (old live)[at].is_unique()
+      and not @is_free(@slot_of(link))
+  }
+
+  // Every other slot is freed.
+  tested claim every slot in 0..@boards.size {
+    @is_free(slot) or any link in live { @slot_of(link) == slot }
+  }
+
   @sweep_with((edit marker) => for edit link in live { marker.keep(edit link) })
 }
 
 // The same as sweep, for links that aren't all in one list. The closure calls keep on each of them.
 pub fn BoardHeap.sweep_with(edit self, keep_live_links: fn(edit Marker)) {
+  @is_marked.fill(false)
   var marker = Marker { first_address: @first_address, is_marked: replace(edit @is_marked, []) }
   keep_live_links(edit marker)
   @is_marked = take marker.is_marked
-  @free_count = collect_unmarked(edit @is_marked, edit @free_slots)
+  @free_count = collect_unmarked(@is_marked, edit @free_slots)
   @first_address += @boards.size
   @sweep_count += 1
 }
@@ -152,9 +216,11 @@ pub fn Marker.keep(edit self, edit link: Link) {
   link.bits += u64(capacity) << 1
 }
 
-// Puts the unmarked slots at the start of free_slots, clears the marks, and returns the count.
-fn collect_unmarked(edit is_marked: [Bool], edit free_slots: [u32]) -> Size {
+// Puts the unmarked slots at the start of free_slots, and returns how many there are.
+fn collect_unmarked(is_marked: [Bool], edit free_slots: [u32]) -> Size {
   require free_slots.size == is_marked.size
+
+  claim result == is_marked.count(marked => not marked)
 
   // Every slot is stored, and only an unmarked one is counted, so there's no branch to mispredict.
   var count = 0
@@ -163,7 +229,6 @@ fn collect_unmarked(edit is_marked: [Bool], edit free_slots: [u32]) -> Size {
     count += Int(not marked)
   }
 
-  is_marked.fill(false)
   count
 }
 
@@ -171,4 +236,8 @@ fn BoardHeap.slot_of(self, link: Link) -> Int {
   require @is_live(link), "the link isn't live"
 
   link.address() - @first_address
+}
+
+spec fn BoardHeap.is_free(self, slot: Int) -> Bool {
+  any at in 0..@free_count { @free_slots[at] == slot }
 }

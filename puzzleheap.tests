@@ -110,7 +110,7 @@ test "keeping a link twice is the same as keeping it once" {
   expect heap.board(link) == after([:up]) and link.is_unique() and heap.free_count == 1
 }
 
-type Use = read_board | duplicate | move | drop | keep
+type Use = read_board | duplicate | move | drop | keep | sweep
 
 // Uses a link after two sweeps. If they left it out, another board has taken its slot.
 fn use_after_sweeps(use: Use, is_kept: Bool) {
@@ -126,6 +126,10 @@ fn use_after_sweeps(use: Use, is_kept: Bool) {
     :move => heap.move(edit link, :left)
     :drop => heap.drop(link)
     :keep => heap.sweep_with((edit marker) => marker.keep(edit link))
+    :sweep => {
+      var links: List<Link> = [link]
+      heap.sweep(edit links)
+    }
   }
 }
 

@@ -57,10 +57,27 @@ pub fn Board.of(tiles: [Int]) -> Board? {
 pub fn Board.tile(self, cell: Cell) -> Tile { Int((@bits >> (4 * cell)) & 15) }
 
 // Returns the cell that has no tile.
-pub fn Board.blank(self) -> Cell { @blank_top_bit().trailing_zeros() / 4 }
+pub fn Board.blank(self) -> Cell {
+  claim @tile(result) == 0 and every cell in 0..result { @tile(cell) != 0 }
+
+  @blank_top_bit().trailing_zeros() / 4
+}
 
 // Returns the board after a move, or none if the blank would go over the edge.
 pub fn Board.moved(self, direction: Direction) -> Board? {
+  // The blank and its neighbor change places, and every other tile stays where it is.
+  tested claim every blank in 0..cell_count {
+    if every cell in 0..cell_count { (@tile(cell) == 0) == (cell == blank) } {
+      match direction.step_from(blank) {
+        none => result is none
+        some(target) => result is some(after) and every cell in 0..cell_count {
+          after.tile(cell)
+            == @tile(if cell == blank { target } else if cell == target { blank } else { cell })
+        }
+      }
+    }
+  }
+
   top_bit = @blank_top_bit()
   if (top_bit & edge_toward(direction)) != 0 { return none }
 
