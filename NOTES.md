@@ -12,3 +12,12 @@
 5. No room is lost: dropping a unique link frees its slot at once, and a sweep frees every board
    that my links don't reach.
 6. A move or an addition that's refused changes nothing.
+
+## Other rules
+- A sweep leaves each link's bit as it was, so the last link to a shared board stays shared until
+  it's moved.
+- A link that goes out of scope without `drop` holds its slot until the next sweep.
+- Dropping a retired link, or passing one to a sweep, panics like any other use of it.
+- A move that's off the board is refused as `:off_board`, even if the heap is also full.
+- `Board.of` accepts boards that can't be solved. The demo exits with 1 for those, and with 2 for
+  arguments that aren't a board.
