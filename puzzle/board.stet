@@ -17,50 +17,68 @@ pub table Direction | row_step: Int | column_step: Int {
   right             | 0             | 1
 }
 
-pub table Direction.opposite(self) -> Direction {
-  :up    => :down
-  :down  => :up
-  :left  => :right
-  :right => :left
+// These have an item for each direction, in the order above. They're arrays because an index is
+// quicker than a function table, and small enough that a caller's loop over Direction.all unrolls.
+const opposites: [Direction; 4] = [:down, :up, :right, :left]
+const cell_steps: [CellStep; 4] = [-side, side, -1, 1]
+const edge_cells: [u64; 4] = [0x000f, 0xf000, 0x1111, 0x8888]  // There's a bit for each cell.
+
+type CellStep = Int where -side <= it <= side
+
+pub fn Direction.opposite(self) -> Direction {
+  tested claim result.row_step == -@row_step and result.column_step == -@column_step
+
+  opposites[Int(self)]
 }
 
 // Returns the next cell in this direction, or none at the edge of the board.
 pub fn Direction.step_from(self, cell: Cell) -> Cell? {
-  row = cell / side + @row_step
-  column = cell % side + @column_step
-  if 0 <= row < side and 0 <= column < side { row * side + column } else { none }
+  tested claim (result is not none)
+    == (0 <= cell / side + @row_step < side and 0 <= cell % side + @column_step < side)
+  tested claim if result is some(next) { next == cell + side * @row_step + @column_step }
+
+  if @leaves_board_from(cell) { none } else { cell + cell_steps[Int(self)] }
 }
 
-// Each cell has four bits, and cell 0 has the lowest.
+fn Direction.leaves_board_from(self, cell: Cell) -> Bool {
+  ((edge_cells[Int(self)] >> cell) & 1) != 0
+}
+
+// The lowest four bits say which cell is blank. Each four after them hold the tile in the next
+// cell, going round from the last cell to the first. So nothing has to search for the blank.
 pub type Board { bits: u64 }
+  claim every place in 1..cell_count { ((@bits >> (4 * place)) & 15) != 0 }
 
 Board is Equal
 
 // The tiles are in order, with the blank last.
-pub fn Board.solved() -> Board { Board { bits: 0x0fed_cba9_8765_4321 } }
+pub fn Board.solved() -> Board { Board { bits: 0xfedc_ba98_7654_321f } }
 
 // Makes a board from its tiles, row by row. Returns none unless they're 0 to 15, once each.
 pub fn Board.of(tiles: [Int]) -> Board? {
   if tiles.size != cell_count { return none }
 
-  var bits: u64 = 0, is_placed = [false; cell_count]
+  var bits: u64 = 0, is_placed = [false; cell_count], blank: Cell = 0
   for cell, number in tiles {
     tile = try Tile.of(number)
     if is_placed[tile] { return none }
     is_placed[tile] = true
+    if tile == 0 { blank = cell }
     bits |= u64(tile) << (4 * cell)
   }
 
-  Board { bits }
+  Board { bits: bits.rotate_right(4 * blank) | u64(blank) }
 }
 
-pub fn Board.tile(self, cell: Cell) -> Tile { Int((@bits >> (4 * cell)) & 15) }
+pub fn Board.tile(self, cell: Cell) -> Tile {
+  Int(((@bits & ~15) >> shift_for(cell - @blank())) & 15)
+}
 
 // Returns the cell that has no tile.
 pub fn Board.blank(self) -> Cell {
-  claim @tile(result) == 0 and every cell in 0..result { @tile(cell) != 0 }
+  tested claim @tile(result) == 0 and every cell in 0..result { @tile(cell) != 0 }
 
-  @blank_top_bit().trailing_zeros() / 4
+  Int(@bits & 15)
 }
 
 // Returns the board after a move, or none if the blank would go over the edge.
@@ -78,39 +96,18 @@ pub fn Board.moved(self, direction: Direction) -> Board? {
     }
   }
 
-  top_bit = @blank_top_bit()
-  if (top_bit & edge_toward(direction)) != 0 { return none }
+  if direction.leaves_board_from(@blank()) { return none }
 
-  // Rotating the board lines the tile up with the blank, so no cell's number is ever worked out.
-  rotation = rotation_toward(direction)
-  blank_mask = (top_bit <<% 1) -% (top_bit >> 3)
-  arrived = @bits.rotate_right(rotation) & blank_mask
-  Board { bits: @bits ^ arrived ^ arrived.rotate_left(rotation) }
+  // The rotation brings the tile that slides to the lowest bits. It changes places with the blank's
+  // number, which then takes the step. Adding a negative step wraps, and so subtracts.
+  step = cell_steps[Int(direction)]
+  rotated = @bits.rotate_right(shift_for(step))
+  difference = (rotated ^ @bits) & 15
+  Board { bits: (rotated ^ difference ^ (difference << shift_for(-step))) +% u64.wrap(step) }
 }
 
-// Returns a word with just the highest of the blank's four bits set.
-fn Board.blank_top_bit(self) -> u64 {
-  // Subtracting 1 from every cell at once turns on the top bit of the one that held 0. The borrow
-  // can do the same to later cells, but not to earlier ones, so the lowest is the one to keep.
-  borrows = (@bits -% 0x1111_1111_1111_1111) & ~@bits & 0x8888_8888_8888_8888
-  borrows & (0 -% borrows)
-}
-
-// The bits of the cells that have no neighbor in a direction.
-table edge_toward(direction: Direction) -> u64 {
-  :up    => 0x0000_0000_0000_ffff
-  :down  => 0xffff_0000_0000_0000
-  :left  => 0x000f_000f_000f_000f
-  :right => 0xf000_f000_f000_f000
-}
-
-// The rotation to the left that takes a cell's bits to its neighbor's.
-table rotation_toward(direction: Direction) -> Int {
-  :up    => 48
-  :down  => 16
-  :left  => 60
-  :right => 4
-}
+// How far up a board's word it is to the cell that's this many after the blank, or before it.
+fn shift_for(cells: Int) -> Int { (4 * cells) & 63 }
 
 // A board prints as four rows, with a dot for the blank.
 Board is Shown {

@@ -33,3 +33,24 @@ test "a board agrees with a list of tiles, wherever the blank is" (seed: u64) {
     }
   }
 }
+
+test "a step leads where the plain move takes the blank" {
+  (cell, direction) = (each(0..16), each(Direction.all))
+  var tiles = copy in_order
+  tiles.swap(cell, 15)
+  expect direction.step_from(cell) == plain.moved(tiles, direction).map(after => blank_of(after))
+}
+
+fn blank_of(tiles: [Int]) -> Cell { tiles.find(0) else panic("every board has a blank") }
+
+test "a board equals the one made from its tiles, whichever moves led to it" (
+  seed: u64,
+  moves: List<Direction>,
+) {
+  var tiles = plain.shuffled(seed), board = plain.board_of(tiles)
+  for direction in moves {
+    tiles = plain.moved(tiles, direction) else continue
+    board = board.moved(direction) else panic("the plain move was legal")
+    expect board == plain.board_of(tiles)
+  }
+}
