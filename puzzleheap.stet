@@ -5,6 +5,7 @@
 
 pub module
 
+import ./heap/free_slots { FreeSlots, SlotSet }
 import ./puzzle/board
 
 pub type Board = board.Board
@@ -43,15 +44,11 @@ pub unique type BoardHeap {
 
   // A board's address is this plus its slot. Each sweep moves on to addresses that have never been
   // used, so a link that it wasn't shown can't be mistaken for a live one. That uses up one address
-  // for each slot swept, so the 2^63 of them last for decades of nothing but sweeping.
+  // for each slot swept, so the 2^63 of them last for a billion sweeps of the largest heap.
   first_address: Int = 0,
 
-  // A stack of the free slots. Only the first free_count items mean anything.
-  free_slots: List<u32>,
+  free_slots: FreeSlots,
   pub readonly free_count: Size,
-
-  // Scratch space, so that a sweep needn't allocate.
-  is_marked: List<Bool>,
 
   // Moves through a unique link, each of which is a copy avoided.
   pub readonly moves_in_place: Int = 0,
@@ -60,17 +57,15 @@ pub unique type BoardHeap {
   pub readonly moves_copied: Int = 0,
 
   pub readonly sweep_count: Int = 0,
-}
-  claim @free_slots.size == @boards.size and @is_marked.size == @boards.size
-  claim @free_count <= @boards.size and @first_address >= 0
+} where free_count <= boards.size <= 1 << 32
+  claim @free_slots.capacity() == @boards.size and @first_address >= 0
 
 // Makes an empty heap. This is the only call that allocates memory.
 pub fn BoardHeap.new(capacity: Capacity) -> BoardHeap {
   BoardHeap {
     boards: List.filled(capacity, Board.solved()),
-    free_slots: List.filled_by(capacity, slot => u32(slot)),
+    free_slots: FreeSlots.new(capacity),
     free_count: capacity,
-    is_marked: List.filled(capacity, false),
   }
 }
 
@@ -85,21 +80,21 @@ pub fn BoardHeap.is_live(self, link: Link) -> Bool {
 // Stores a board, and returns a unique link to it.
 pub fn BoardHeap.add(edit self, start: Board) -> Link fails Refusal {
   claim never allocates
-  claim fails == (old @free_count == 0)
-  claim if succeeds {
+  tested claim fails == (old @free_count == 0)
+  tested claim if succeeds {
     result.is_unique() and @board(result) == start and @free_count == old @free_count - 1
   }
 
-  claim if fails { identical(self, old self) }
+  tested claim if fails { identical(self, old self) }
 
   // It never takes a slot that's in use.
-  claim every slot in 0..@boards.size {
+  tested claim every slot in 0..@boards.size {
     if not (old self).is_free(slot) { @boards[slot] == old @boards[slot] }
   }
 
   if @free_count == 0 { fail :full }
   @free_count -= 1
-  slot = @free_slots[@free_count]
+  slot = @free_slots.pop()
   @boards[slot] = start
   Link { bits: u64(@first_address + slot) << 1 }
 }
@@ -123,16 +118,17 @@ pub fn BoardHeap.move(edit self, edit link: Link, direction: Direction) fails Re
   spec after_move = (old self).board(old link).moved(direction)
 
   claim never allocates
-  claim fails == (after_move is none or (not (old link).is_unique() and old @free_count == 0))
-  claim if succeeds { link.is_unique() and @board(link) == after_move }
-  claim if succeeds {
+  tested claim fails
+    == (after_move is none or (not (old link).is_unique() and old @free_count == 0))
+  tested claim if succeeds { link.is_unique() and @board(link) == after_move }
+  tested claim if succeeds {
     @free_count == old @free_count - Int(not (old link).is_unique())
   }
 
-  claim if fails { identical(self, old self) and identical(link, old link) }
+  tested claim if fails { identical(self, old self) and identical(link, old link) }
 
   // The only board in use that can change is a unique link's own.
-  claim every slot in 0..@boards.size {
+  tested claim every slot in 0..@boards.size {
     if not (old self).is_free(slot) and @boards[slot] != old @boards[slot] {
       (old link).is_unique() and (old link).address() == @first_address + slot
     }
@@ -153,11 +149,11 @@ pub fn BoardHeap.move(edit self, edit link: Link, direction: Direction) fails Re
 // because one bit can't tell whether this was its last link.
 pub fn BoardHeap.drop(edit self, take link: Link) {
   claim never allocates
-  claim @free_count == old @free_count + Int((old link).is_unique())
-  claim @boards == old @boards
+  tested claim @free_count == old @free_count + Int((old link).is_unique())
+  tested claim @boards == old @boards
 
   // The only slot that it can free is a unique link's own.
-  claim every slot in 0..@boards.size {
+  tested claim every slot in 0..@boards.size {
     if @is_free(slot) and not (old self).is_free(slot) {
       (old link).is_unique() and (old link).address() == @first_address + slot
     }
@@ -165,7 +161,7 @@ pub fn BoardHeap.drop(edit self, take link: Link) {
 
   slot = @slot_of(link)
   if link.is_unique() {
-    @free_slots[@free_count] = u32(slot)
+    @free_slots.push(u32(slot))
     @free_count += 1
   }
 }
@@ -193,43 +189,25 @@ pub fn BoardHeap.sweep(edit self, edit live: [Link]) {
 
 // The same as sweep, for links that aren't all in one list. The closure calls keep on each of them.
 pub fn BoardHeap.sweep_with(edit self, keep_live_links: fn(edit Marker)) {
-  @is_marked.fill(false)
-  var marker = Marker { first_address: @first_address, is_marked: replace(edit @is_marked, []) }
+  var marker = Marker { first_address: @first_address, kept: @free_slots.begin_sweep() }
   keep_live_links(edit marker)
-  @is_marked = take marker.is_marked
-  @free_count = collect_unmarked(@is_marked, edit @free_slots)
+  @free_count = @free_slots.end_sweep(take marker.kept)
   @first_address += @boards.size
   @sweep_count += 1
 }
 
 // Records which links a sweep has to keep.
-pub unique type Marker { first_address: Int, is_marked: List<Bool> }
+pub unique type Marker { first_address: Int, kept: SlotSet }
 
 // Keeps a link and its board alive. Keeping a link twice in one sweep is the same as once.
 pub fn Marker.keep(edit self, edit link: Link) {
-  require 0 <= link.address() - @first_address < 2 * @is_marked.size, "the link isn't live"
+  require 0 <= link.address() - @first_address < 2 * @kept.capacity, "the link isn't live"
 
-  capacity = @is_marked.size
+  capacity = @kept.capacity
   slot = link.address() - @first_address
   if slot >= capacity { return }  // It already has its new address.
-  @is_marked[slot] = true
+  @kept.add(u32(slot))
   link.bits += u64(capacity) << 1
-}
-
-// Puts the unmarked slots at the start of free_slots, and returns how many there are.
-fn collect_unmarked(is_marked: [Bool], edit free_slots: [u32]) -> Size {
-  require free_slots.size == is_marked.size
-
-  claim result == is_marked.count(marked => not marked)
-
-  // Every slot is stored, and only an unmarked one is counted, so there's no branch to mispredict.
-  var count = 0
-  for slot, marked in is_marked {
-    free_slots[count] = u32(slot)
-    count += Int(not marked)
-  }
-
-  count
 }
 
 fn BoardHeap.slot_of(self, link: Link) -> Int {
@@ -238,6 +216,4 @@ fn BoardHeap.slot_of(self, link: Link) -> Int {
   link.address() - @first_address
 }
 
-spec fn BoardHeap.is_free(self, slot: Int) -> Bool {
-  any at in 0..@free_count { @free_slots[at] == slot }
-}
+spec fn BoardHeap.is_free(self, slot: Int) -> Bool { @free_slots.has(slot) }

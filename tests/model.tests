@@ -1,5 +1,5 @@
 // Runs the heap beside a plain model in which every move copies, and compares them after each step.
-import puzzleheap { BoardHeap, Direction, Link }
+import puzzleheap { BoardHeap, Capacity, Direction, Link }
 import random
 import ../puzzle/plain
 
@@ -30,7 +30,7 @@ type World {
   moves_copied: Int = 0,
 }
 
-fn World.new(capacity: u8) -> World { World { heap: BoardHeap.new(capacity), capacity } }
+fn World.new(capacity: Capacity) -> World { World { heap: BoardHeap.new(capacity), capacity } }
 
 fn World.is_full(self) -> Bool { @stored_ids.size == @capacity }
 
@@ -146,7 +146,7 @@ test "the heap agrees with the model" (capacity: SmallCapacity, steps: List<Step
 
 test "the heap agrees with the model through a long run" {
   capacity = each(1, 2, 7, 40)
-  var world = World.new(u8(capacity)), rng = random.new(u64(capacity))
+  var world = World.new(capacity), rng = random.new(u64(capacity))
   for _ in 0..3000 {
     pick = u8(rng.below(256))
     world.take_step(match rng.below(100) {
@@ -162,4 +162,22 @@ test "the heap agrees with the model through a long run" {
 
   world.fill_up()
   expect world.moves_in_place > 0 and (capacity == 1 or world.moves_copied > 0)
+}
+
+// Dropping this many links in a row overflows the heap's stack of free slots.
+test "the heap agrees with the model through a wide search" {
+  var world = World.new(2100), rng = random.new(1)
+  for seed in 0..1600 { world.add(plain.shuffled(u64(seed))) }
+  for _ in 0..3 {
+    for _ in 0..1200 { world.drop(rng.below(world.holders.size)) }
+    for _ in 0..1200 { world.duplicate(rng.below(world.holders.size)) }
+    for at in 0..2 * world.holders.size {
+      if world.is_full() { world.sweep() }
+      world.move(at % world.holders.size, Direction.all[rng.below(4)])
+    }
+
+    world.compare()
+  }
+
+  expect world.heap.sweep_count > 0
 }

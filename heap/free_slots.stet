@@ -1,0 +1,141 @@
+// Keeps track of a heap's free slots, in little more than a bit for each.
+//
+// The next slots to be handed out are on a short stack, and the rest are in a bitmap. A search that
+// frees and takes slots by turns only touches the stack. One that frees many at once overflows it,
+// and gets those slots back from the bitmap in order. That keeps boards that were made together
+// side by side in memory.
+import hint
+
+// Slots are numbered by a u32.
+pub type SlotCount = Int where 0 <= it <= 1 << 32
+
+// A refill stops at the end of the word in which it has found this many.
+const batch_size = 512
+
+pub type FreeSlots {
+  // Only the first stack_count items mean anything.
+  stack: List<u32>,
+  stack_count: Size = 0,
+
+  // The slots that are in use or on the stack.
+  taken: SlotSet,
+
+  // Every slot in the words before this one is taken.
+  next_word: Size = 0,
+} where stack_count <= stack.size
+
+// Every slot starts free.
+pub fn FreeSlots.new(capacity: SlotCount) -> FreeSlots {
+  // After an overflow, refills may have to read the whole bitmap again. The stack grows with the
+  // heap, so that this comes to at most eight words for each slot that was freed.
+  stack_size = min(capacity, max(2 * batch_size, capacity.ceil_div(512)))
+  FreeSlots { stack: List.filled(stack_size, u32(0)), taken: SlotSet.new(capacity) }
+}
+
+// Hands out a free slot. It panics if there's none.
+pub inline fn FreeSlots.pop(edit self) -> u32 {
+  if @stack_count == 0 {
+    hint.cold_path()
+    (@stack_count, @next_word) = refill(edit @stack, edit @taken.words, @next_word)
+  }
+
+  @stack_count -= 1
+  @stack[@stack_count]
+}
+
+// Takes back a slot that was in use.
+pub inline fn FreeSlots.push(edit self, slot: u32) {
+  if @stack_count == @stack.size {
+    hint.cold_path()
+    @next_word = min(@next_word, spill(@stack, edit @taken.words))
+    @stack_count = 0
+  }
+
+  @stack[@stack_count] = slot
+  @stack_count += 1
+}
+
+// Lends out the bitmap as an empty set, so that a sweep needs no memory of its own. Nothing else
+// can be called until end_sweep has it back.
+pub fn FreeSlots.begin_sweep(edit self) -> SlotSet {
+  @taken.clear()
+  replace(edit @taken, SlotSet { capacity: 0, words: [] })
+}
+
+// Frees every slot that isn't in the set, and returns how many that is.
+pub fn FreeSlots.end_sweep(edit self, take kept: SlotSet) -> Size {
+  @taken = kept
+  @stack_count = 0
+  @next_word = 0
+  @taken.words.sum(word => (~word).count_ones())
+}
+
+// Moves the lowest free slots from the bitmap to an empty stack. Returns how many, and the next
+// word to look in. This and spill are given single fields, so that a caller's loop can keep the
+// others in registers.
+fn refill(edit stack: [u32], edit words: [u64], first_word: Size) -> (Size, Size) {
+  claim 0 < result.0 <= stack.size
+
+  hint.no_inline()
+  var count: Size = 0, at = first_word
+  while count < batch_size and at < words.size {
+    invariant count <= stack.size
+
+    var free_bits = ~words[at]
+    words[at] = u64.max_value()
+    while free_bits != 0 {
+      invariant count <= stack.size
+
+      stack[count] = u32(64 * at + free_bits.trailing_zeros())
+      count += 1
+      free_bits &= free_bits - 1
+    }
+
+    at += 1
+  }
+
+  if count == 0 { panic("a slot is only asked for when one is free") }
+  stack[..count].reverse()  // The lowest goes on top.
+  (count, at)
+}
+
+// Puts these slots back in the bitmap, and returns the first word that changed.
+fn spill(slots: [u32], edit words: [u64]) -> Size {
+  hint.no_inline()
+  var lowest = u32.max_value()
+  for slot in slots {
+    words[slot / 64] &= ~bit_of(slot)
+    lowest = min(lowest, slot)
+  }
+
+  lowest / 64
+}
+
+// A set of slots, as a bit for each. The bits past the last slot are always set, so they're never
+// taken for free ones.
+pub type SlotSet { pub readonly capacity: SlotCount, words: List<u64> }
+  claim @words.size == @capacity.ceil_div(64)
+
+fn SlotSet.new(capacity: SlotCount) -> SlotSet {
+  var set = SlotSet { capacity, words: List.filled(capacity.ceil_div(64), u64(0)) }
+  set.clear()
+  set
+}
+
+fn SlotSet.clear(edit self) {
+  @words.fill(0)
+  if @capacity % 64 != 0 {
+    @words[@capacity / 64] = u64.max_value() <<% (@capacity % 64)
+  }
+}
+
+pub fn SlotSet.add(edit self, slot: u32) { @words[slot / 64] |= bit_of(slot) }
+
+fn bit_of(slot: u32) -> u64 { u64(1) << Int(slot % 64) }
+
+pub spec fn FreeSlots.capacity(self) -> Int { @taken.capacity }
+
+pub spec fn FreeSlots.has(self, slot: Int) -> Bool {
+  (0 <= slot < @taken.capacity and ((@taken.words[slot / 64] >> (slot % 64)) & 1) == 0)
+    or any at in 0..@stack_count { @stack[at] == slot }
+}
