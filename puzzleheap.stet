@@ -29,6 +29,11 @@ Refusal is Shown {
 
 const shared_bit: u64 = 1
 
+// Slots are mostly handed out in order, and a search tends to come back to its boards in the order
+// that it made them. So a call asks the cache for the slot that's this far past the one it's using.
+const read_ahead = 24
+const write_ahead = 64
+
 // Refers to a board in the heap that made it. The lowest bit is set if the link is shared, and the
 // rest are the board's address. The type is unique, because a copy that the heap didn't know about
 // would make that bit wrong.
@@ -95,6 +100,7 @@ pub fn BoardHeap.add(edit self, start: Board) -> Link fails Refusal {
   if @free_count == 0 { fail :full }
   @free_count -= 1
   slot = @free_slots.pop()
+  @boards.prefetch(Int(slot) + write_ahead)
   @boards[slot] = start
   Link { bits: u64(@first_address + slot) << 1 }
 }
@@ -135,6 +141,7 @@ pub fn BoardHeap.move(edit self, edit link: Link, direction: Direction) fails Re
   }
 
   slot = @slot_of(link)
+  @boards.prefetch(slot + read_ahead)
   after = @boards[slot].moved(direction) else fail :off_board
   if link.is_unique() {
     @boards[slot] = after
