@@ -43,6 +43,9 @@ pub fn Link.is_unique(self) -> Bool { (@bits & shared_bit) == 0 }
 
 fn Link.address(self) -> Int { Int(@bits >> 1) }
 
+// This leaves room for the address of any slot.
+type FirstAddress = Int where 0 <= it <= Int.max_value() - (1 << 32)
+
 // The type is unique, because a link would be live in both copies of a heap.
 pub unique type BoardHeap {
   boards: List<Board>,
@@ -50,7 +53,7 @@ pub unique type BoardHeap {
   // A board's address is this plus its slot. Each sweep moves on to addresses that have never been
   // used, so a link that it wasn't shown can't be mistaken for a live one. That uses up one address
   // for each slot swept, so the 2^63 of them last for a billion sweeps of the largest heap.
-  first_address: Int = 0,
+  first_address: FirstAddress = 0,
 
   free_slots: FreeSlots,
   pub readonly free_count: Size,
@@ -63,7 +66,7 @@ pub unique type BoardHeap {
 
   pub readonly sweep_count: Int = 0,
 } where free_count <= boards.size <= 1 << 32
-  claim @free_slots.capacity() == @boards.size and @first_address >= 0
+  claim @free_slots.capacity() == @boards.size
 
 // Makes an empty heap. This is the only call that allocates memory.
 pub fn BoardHeap.new(capacity: Capacity) -> BoardHeap {
@@ -79,7 +82,7 @@ pub fn BoardHeap.capacity(self) -> Size { @boards.size }
 // Whether every sweep since the link was made has kept it. Using a link that isn't live is a bug
 // in the caller, and panics.
 pub fn BoardHeap.is_live(self, link: Link) -> Bool {
-  0 <= link.address() - @first_address < @boards.size
+  @boards.get(link.address() - @first_address) is not none
 }
 
 // Stores a board, and returns a unique link to it.
@@ -168,6 +171,7 @@ pub fn BoardHeap.drop(edit self, take link: Link) {
 
   slot = @slot_of(link)
   if link.is_unique() {
+    if @free_count == @boards.size { panic("the link is from another heap") }
     @free_slots.push(u32(slot))
     @free_count += 1
   }
@@ -204,7 +208,7 @@ pub fn BoardHeap.sweep_with(edit self, keep_live_links: fn(edit Marker)) {
 }
 
 // Records which links a sweep has to keep.
-pub unique type Marker { first_address: Int, kept: SlotSet }
+pub unique type Marker { first_address: FirstAddress, kept: SlotSet }
 
 // Keeps a link and its board alive. Keeping a link twice in one sweep is the same as once.
 pub fn Marker.keep(edit self, edit link: Link) {

@@ -22,13 +22,13 @@ pub type FreeSlots {
 
   // Every slot in the words before this one is taken.
   next_word: Size = 0,
-} where stack_count <= stack.size
+} where stack_count <= stack.size and stack.size > 0
 
 // Every slot starts free.
 pub fn FreeSlots.new(capacity: SlotCount) -> FreeSlots {
   // After an overflow, refills may have to read the whole bitmap again. The stack grows with the
   // heap, so that this comes to at most eight words for each slot that was freed.
-  stack_size = min(capacity, max(2 * batch_size, capacity.ceil_div(512)))
+  stack_size = capacity.clamp(1, max(2 * batch_size, capacity.ceil_div(512)))
   FreeSlots { stack: List.filled(stack_size, u32(0)), taken: SlotSet.new(capacity) }
 }
 

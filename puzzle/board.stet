@@ -23,7 +23,8 @@ const opposites: [Direction; 4] = [:down, :up, :right, :left]
 const cell_steps: [CellStep; 4] = [-side, side, -1, 1]
 const edge_cells: [u64; 4] = [0x000f, 0xf000, 0x1111, 0x8888]  // There's a bit for each cell.
 
-type CellStep = Int where -side <= it <= side
+// The difference between two cells' numbers.
+type CellStep = Int where -cell_count < it < cell_count
 
 pub fn Direction.opposite(self) -> Direction {
   tested claim result.row_step == -@row_step and result.column_step == -@column_step
@@ -107,7 +108,7 @@ pub fn Board.moved(self, direction: Direction) -> Board? {
 }
 
 // How far up a board's word it is to the cell that's this many after the blank, or before it.
-fn shift_for(cells: Int) -> Int { (4 * cells) & 63 }
+fn shift_for(cells: CellStep) -> Int { (4 * cells) & 63 }
 
 // A board prints as four rows, with a dot for the blank.
 Board is Shown {
