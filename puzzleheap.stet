@@ -88,15 +88,15 @@ pub fn BoardHeap.is_live(self, link: Link) -> Bool {
 // Stores a board, and returns a unique link to it.
 pub fn BoardHeap.add(edit self, start: Board) -> Link fails Refusal {
   claim never allocates
-  tested claim fails == (old @free_count == 0)
-  tested claim if succeeds {
+  claim fails == (old @free_count == 0)
+  claim if succeeds {
     result.is_unique() and @board(result) == start and @free_count == old @free_count - 1
   }
 
-  tested claim if fails { identical(self, old self) }
+  claim if fails { identical(self, old self) }
 
   // It never takes a slot that's in use.
-  tested claim every slot in 0..@boards.size {
+  claim every slot in 0..@boards.size {
     if not (old self).is_free(slot) { @boards[slot] == old @boards[slot] }
   }
 
@@ -127,17 +127,16 @@ pub fn BoardHeap.move(edit self, edit link: Link, direction: Direction) fails Re
   spec after_move = (old self).board(old link).moved(direction)
 
   claim never allocates
-  tested claim fails
-    == (after_move is none or (not (old link).is_unique() and old @free_count == 0))
-  tested claim if succeeds { link.is_unique() and @board(link) == after_move }
-  tested claim if succeeds {
+  claim fails == (after_move is none or (not (old link).is_unique() and old @free_count == 0))
+  claim if succeeds { link.is_unique() and @board(link) == after_move }
+  claim if succeeds {
     @free_count == old @free_count - Int(not (old link).is_unique())
   }
 
-  tested claim if fails { identical(self, old self) and identical(link, old link) }
+  claim if fails { identical(self, old self) and identical(link, old link) }
 
   // The only board in use that can change is a unique link's own.
-  tested claim every slot in 0..@boards.size {
+  claim every slot in 0..@boards.size {
     if not (old self).is_free(slot) and @boards[slot] != old @boards[slot] {
       (old link).is_unique() and (old link).address() == @first_address + slot
     }
@@ -159,11 +158,11 @@ pub fn BoardHeap.move(edit self, edit link: Link, direction: Direction) fails Re
 // because one bit can't tell whether this was its last link.
 pub fn BoardHeap.drop(edit self, take link: Link) {
   claim never allocates
-  tested claim @free_count == old @free_count + Int((old link).is_unique())
-  tested claim @boards == old @boards
+  claim @free_count == old @free_count + Int((old link).is_unique())
+  claim @boards == old @boards
 
   // The only slot that it can free is a unique link's own.
-  tested claim every slot in 0..@boards.size {
+  claim every slot in 0..@boards.size {
     if @is_free(slot) and not (old self).is_free(slot) {
       (old link).is_unique() and (old link).address() == @first_address + slot
     }
@@ -184,14 +183,14 @@ pub fn BoardHeap.sweep(edit self, edit live: [Link]) {
   claim never allocates
 
   // Each link stays live, keeps its bit and its board, and its slot isn't freed.
-  tested claim every at, link in live {
+  claim every at, link in live {
     @board(link) == (old self).board((old live)[at])
       and link.is_unique() == (old live)[at].is_unique()
       and not @is_free(@slot_of(link))
   }
 
   // Every other slot is freed.
-  tested claim every slot in 0..@boards.size {
+  claim every slot in 0..@boards.size {
     @is_free(slot) or any link in live { @slot_of(link) == slot }
   }
 
@@ -202,6 +201,7 @@ pub fn BoardHeap.sweep(edit self, edit live: [Link]) {
 pub fn BoardHeap.sweep_with(edit self, keep_live_links: fn(edit Marker)) {
   var marker = Marker { first_address: @first_address, kept: @free_slots.begin_sweep() }
   keep_live_links(edit marker)
+  if marker.kept.capacity != @boards.size { panic("the marker is from another heap") }
   @free_count = @free_slots.end_sweep(take marker.kept)
   @first_address += @boards.size
   @sweep_count += 1

@@ -140,3 +140,13 @@ test "a link that a sweep left out panics, and can't reach its slot's next board
   sim.allow_panics(1)
   expect tasks.isolated(() => use_after_sweeps(use, false)) fails tasks.StopReport { .. }
 }
+
+fn exchange_markers() {
+  var small = BoardHeap.new(1), large = BoardHeap.new(2)
+  large.sweep_with((edit outer) => small.sweep_with((edit inner) => swap(edit outer, edit inner)))
+}
+
+test "a sweep panics if its marker is exchanged for that of a heap of another size" {
+  sim.allow_panics(1)
+  expect tasks.isolated(() => exchange_markers()) fails tasks.StopReport { .. }
+}

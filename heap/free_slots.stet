@@ -75,16 +75,20 @@ pub fn FreeSlots.end_sweep(edit self, take kept: SlotSet) -> Size {
 // others in registers.
 fn refill(edit stack: [u32], edit words: [u64], first_word: Size) -> (Size, Size) {
   claim 0 < result.0 <= stack.size
+  claim every item in 0..result.0 { is_clear(old words, stack[item]) }
 
   hint.no_inline()
   var count: Size = 0, at = first_word
   while count < batch_size and at < words.size {
     invariant count <= stack.size
+    invariant every item in 0..count { is_clear(old words, stack[item]) }
+    invariant every later in at..words.size { words[later] == old words[later] }
 
     var free_bits = ~words[at]
     words[at] = u64.max_value()
     while free_bits != 0 {
-      invariant count <= stack.size
+      invariant count <= stack.size and (free_bits & old words[at]) == 0
+      invariant every item in 0..count { is_clear(old words, stack[item]) }
 
       stack[count] = u32(64 * at + free_bits.trailing_zeros())
       count += 1
@@ -101,9 +105,21 @@ fn refill(edit stack: [u32], edit words: [u64], first_word: Size) -> (Size, Size
 
 // Puts these slots back in the bitmap, and returns the first word that changed.
 fn spill(slots: [u32], edit words: [u64]) -> Size {
+  claim every other in 0..64 * words.size {
+    if is_clear(words, other) {
+      is_clear(old words, other) or any slot in slots { slot == other }
+    }
+  }
+
   hint.no_inline()
   var lowest = u32.max_value()
-  for slot in slots {
+  for at, slot in slots {
+    invariant every other in 0..64 * words.size {
+      if is_clear(words, other) {
+        is_clear(old words, other) or any done in 0..at { slots[done] == other }
+      }
+    }
+
     words[slot / 64] &= ~bit_of(slot)
     lowest = min(lowest, slot)
   }
@@ -136,6 +152,9 @@ fn bit_of(slot: u32) -> u64 { u64(1) << Int(slot % 64) }
 pub spec fn FreeSlots.capacity(self) -> Int { @taken.capacity }
 
 pub spec fn FreeSlots.has(self, slot: Int) -> Bool {
-  (0 <= slot < @taken.capacity and ((@taken.words[slot / 64] >> (slot % 64)) & 1) == 0)
-    or any at in 0..@stack_count { @stack[at] == slot }
+  is_clear(@taken.words, slot) or any at in 0..@stack_count { @stack[at] == slot }
+}
+
+spec fn is_clear(words: [u64], slot: Int) -> Bool {
+  0 <= slot < 64 * words.size and ((words[slot / 64] >> (slot % 64)) & 1) == 0
 }

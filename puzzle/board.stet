@@ -27,16 +27,16 @@ const edge_cells: [u64; 4] = [0x000f, 0xf000, 0x1111, 0x8888]  // There's a bit 
 type CellStep = Int where -cell_count < it < cell_count
 
 pub fn Direction.opposite(self) -> Direction {
-  tested claim result.row_step == -@row_step and result.column_step == -@column_step
+  claim result.row_step == -@row_step and result.column_step == -@column_step
 
   opposites[Int(self)]
 }
 
 // Returns the next cell in this direction, or none at the edge of the board.
 pub fn Direction.step_from(self, cell: Cell) -> Cell? {
-  tested claim (result is not none)
+  claim (result is not none)
     == (0 <= cell / side + @row_step < side and 0 <= cell % side + @column_step < side)
-  tested claim if result is some(next) { next == cell + side * @row_step + @column_step }
+  claim if result is some(next) { next == cell + side * @row_step + @column_step }
 
   if @leaves_board_from(cell) { none } else { cell + cell_steps[Int(self)] }
 }
@@ -48,7 +48,7 @@ fn Direction.leaves_board_from(self, cell: Cell) -> Bool {
 // The lowest four bits say which cell is blank. Each four after them hold the tile in the next
 // cell, going round from the last cell to the first. So nothing has to search for the blank.
 pub type Board { bits: u64 }
-  claim every place in 1..cell_count { ((@bits >> (4 * place)) & 15) != 0 }
+  claim every place in 1..cell_count { four_bits(@bits, place) != 0 }
 
 Board is Equal
 
@@ -61,23 +61,32 @@ pub fn Board.of(tiles: [Int]) -> Board? {
 
   var bits: u64 = 0, is_placed = [false; cell_count], blank: Cell = 0
   for cell, number in tiles {
+    // Only the blank's bits are 0 so far, and the later cells are still empty.
+    invariant every at in 0..cell_count {
+      (four_bits(bits, at) == 0) == (at >= cell or (is_placed[0] and at == blank))
+    }
+
+    invariant if is_placed[0] { blank < cell }
+
     tile = try Tile.of(number)
     if is_placed[tile] { return none }
     is_placed[tile] = true
     if tile == 0 { blank = cell }
+    proof placing_a_tile(bits, cell, tile)
     bits |= u64(tile) << (4 * cell)
   }
 
+  proof rotating(bits, blank)
   Board { bits: bits.rotate_right(4 * blank) | u64(blank) }
 }
 
 pub fn Board.tile(self, cell: Cell) -> Tile {
-  Int(((@bits & ~15) >> shift_for(cell - @blank())) & 15)
+  Int(((@bits & ~15) >> shift_for(cell - Int(@bits & 15))) & 15)
 }
 
 // Returns the cell that has no tile.
 pub fn Board.blank(self) -> Cell {
-  tested claim @tile(result) == 0 and every cell in 0..result { @tile(cell) != 0 }
+  claim @tile(result) == 0 and every cell in 0..result { @tile(cell) != 0 }
 
   Int(@bits & 15)
 }
@@ -99,16 +108,46 @@ pub fn Board.moved(self, direction: Direction) -> Board? {
 
   if direction.leaves_board_from(@blank()) { return none }
 
+  Board { bits: slide(@bits, cell_steps[Int(direction)]) }
+}
+
+// Returns a board's word after its blank has taken a step that stays on the board.
+inline fn slide(bits: u64, step: CellStep) -> u64 {
+  spec stays = step != 0 and 0 <= Int(bits & 15) + step < cell_count
+
+  claim if stays { Int(result & 15) == Int(bits & 15) + step } by bits
+  claim every place in 1..16 {
+    if stays {
+      four_bits(result, place)
+        == four_bits(bits, if ((place + step) & 15) == 0 { step & 15 } else { (place + step) & 15 })
+    }
+  } by bits
+
   // The rotation brings the tile that slides to the lowest bits. It changes places with the blank's
   // number, which then takes the step. Adding a negative step wraps, and so subtracts.
-  step = cell_steps[Int(direction)]
-  rotated = @bits.rotate_right(shift_for(step))
-  difference = (rotated ^ @bits) & 15
-  Board { bits: (rotated ^ difference ^ (difference << shift_for(-step))) +% u64.wrap(step) }
+  rotated = bits.rotate_right(shift_for(step))
+  difference = (rotated ^ bits) & 15
+  (rotated ^ difference ^ (difference << shift_for(-step))) +% u64.wrap(step)
 }
 
 // How far up a board's word it is to the cell that's this many after the blank, or before it.
 fn shift_for(cells: CellStep) -> Int { (4 * cells) & 63 }
+
+spec fn four_bits(bits: u64, place: Cell) -> u64 { (bits >> (4 * place)) & 15 }
+
+proof fn placing_a_tile(bits: u64, cell: Cell, tile: Tile) {
+  claim every at in 0..16 {
+    four_bits(bits | (u64(tile) << (4 * cell)), at)
+      == (four_bits(bits, at) | if at == cell { u64(tile) } else { 0 })
+  } by bits
+}
+
+proof fn rotating(bits: u64, blank: Cell) {
+  claim every place in 1..16 {
+    four_bits(bits.rotate_right(4 * blank) | u64(blank), place)
+      == four_bits(bits, (place + blank) & 15)
+  } by bits
+}
 
 // A board prints as four rows, with a dot for the blank.
 Board is Shown {
