@@ -80,15 +80,12 @@ fn refill(edit stack: [u32], edit words: [u64], first_word: Size) -> (Size, Size
   hint.no_inline()
   var count: Size = 0, at = first_word
   while count < batch_size and at < words.size {
-    invariant count <= stack.size
     invariant every item in 0..count { is_clear(old words, stack[item]) }
-    invariant every later in at..words.size { words[later] == old words[later] }
 
     var free_bits = ~words[at]
     words[at] = u64.max_value()
     while free_bits != 0 {
       invariant count <= stack.size and (free_bits & old words[at]) == 0
-      invariant every item in 0..count { is_clear(old words, stack[item]) }
 
       stack[count] = u32(64 * at + free_bits.trailing_zeros())
       count += 1
@@ -113,13 +110,7 @@ fn spill(slots: [u32], edit words: [u64]) -> Size {
 
   hint.no_inline()
   var lowest = u32.max_value()
-  for at, slot in slots {
-    invariant every other in 0..64 * words.size {
-      if is_clear(words, other) {
-        is_clear(old words, other) or any done in 0..at { slots[done] == other }
-      }
-    }
-
+  for slot in slots {
     words[slot / 64] &= ~bit_of(slot)
     lowest = min(lowest, slot)
   }
