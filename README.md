@@ -27,7 +27,7 @@ fn main() {
 | Call | What it does |
 |-|-|
 | `Board.of(tiles)` | Makes a board from 0 to 15, row by row, with 0 for the blank. Otherwise returns none. |
-| `BoardHeap.new(capacity)` | Makes a heap of up to 2^32 boards, at 13 bytes each. This is all the memory that it ever takes. |
+| `BoardHeap.new(capacity)` | Makes a heap of up to 2^32 boards, at a little over 8 bytes each. This is all the memory that it ever takes. |
 | `add(board)` | Returns a unique link, or fails with `:full`. |
 | `board(link)` | Returns the board, which has `tile(cell)`, `blank()` and `moved(direction)`. |
 | `duplicate(edit link)` | Returns a second link, and marks both shared. |
@@ -61,9 +61,20 @@ copies made       51,513,710
 sweeps                23,275
 ```
 
-By bench/main.stet on the same machine, a move in place takes about 6 ns, and a sweep about 1 ns a
-slot. A packed board is only 8 bytes, so what an avoided copy saves is mostly a slot and the sweeping
-of it. If your search never stores boards, plain `Board` values need no heap at all.
+## Speed
+These times are from a busy shared machine, and vary by up to a factor of two.
+
+| Program | What it does | Time | Peak memory |
+|-|-|-|-|
+| bench/deep.stet | Solves three boards in 97 million moves, in a heap of 1,024 | 3.3 s | 0.5 MB |
+| bench/wide.stet | Drops, forks and moves 200,000 links for 400 rounds, in a heap of 2 million | 2.8 s | 18 MB |
+
+By bench/main.stet, a move in place takes about 6 ns, and a sweep about 0.1 ns a slot. Free slots are
+found in batches, so the odd `add`, `move` or `drop` takes longer than the rest, at worst in
+proportion to the capacity. The average doesn't depend on it.
+
+A packed board is only 8 bytes, so what an avoided copy saves is mostly a slot and the sweeping of it.
+If your search never stores boards, plain `Board` values need no heap at all.
 
 ## What's proved, and what's tested
 These are proved of each call that doesn't panic:
@@ -72,14 +83,18 @@ These are proved of each call that doesn't panic:
   leading to what `Board.moved` returns. `duplicate` leaves two shared links to the same slot.
 - Neither `add` nor `move` overwrites a slot that isn't free, except that of a unique link that's moved.
 - `drop` changes no board, frees one slot if the link is unique, and can free only that link's slot.
+- After `sweep`, each link that it was given is live, has the same board and bit, and its slot isn't
+  free. Every other slot is free.
 - `add`, `move`, `drop` and `sweep` don't allocate memory.
 
 These are only tested:
 - Over a whole run, a unique link is the only live one to its board, no reachable board is freed, and
   every holder sees what it would if every move copied. Generated runs are compared, after each step,
   with a model that always copies.
-- A sweep keeps exactly the boards that its links reach, and retires all other links.
+- `sweep_with` does the same as `sweep` with your own closure, and both retire all other links.
+- `free_count` is the number of free slots, and each of them can be handed out again, just once.
 - `Board.moved` slides the right tile.
+- The two searches above give the answers that they gave before the heap was tuned.
 - The demo's solutions are shortest, against a breadth-first search and three of Korf's published boards.
 
 Every call that uses a link checks that it's live.
