@@ -86,7 +86,7 @@ pub fn BoardHeap.is_live(self, link: Link) -> Bool {
 }
 
 // Stores a board, and returns a unique link to it.
-pub fn BoardHeap.add(edit self, start: Board) -> Link fails Refusal {
+pub inline fn BoardHeap.add(edit self, start: Board) -> Link fails Refusal {
   claim never allocates
   claim fails == (old @free_count == 0)
   claim if succeeds {
@@ -123,7 +123,7 @@ pub fn BoardHeap.duplicate(self, edit link: Link) -> Link {
 
 // Moves the blank, and leaves the link unique and leading to the board after the move. No other
 // link sees a change. It takes a free slot only if the link was shared.
-pub fn BoardHeap.move(edit self, edit link: Link, direction: Direction) fails Refusal {
+pub inline fn BoardHeap.move(edit self, edit link: Link, direction: Direction) fails Refusal {
   spec after_move = (old self).board(old link).moved(direction)
 
   claim never allocates
@@ -156,7 +156,7 @@ pub fn BoardHeap.move(edit self, edit link: Link, direction: Direction) fails Re
 
 // Uses up a link. If it's unique, its slot is free at once. A shared board waits for a sweep,
 // because one bit can't tell whether this was its last link.
-pub fn BoardHeap.drop(edit self, take link: Link) {
+pub inline fn BoardHeap.drop(edit self, take link: Link) {
   claim never allocates
   claim @free_count == old @free_count + Int((old link).is_unique())
   claim @boards == old @boards

@@ -4,7 +4,6 @@
 // frees and takes slots by turns only touches the stack. One that frees many at once overflows it,
 // and gets those slots back from the bitmap in order. That keeps boards that were made together
 // side by side in memory.
-import hint
 
 // Slots are numbered by a u32.
 pub type SlotCount = Int where 0 <= it <= 1 << 32
@@ -35,7 +34,6 @@ pub fn FreeSlots.new(capacity: SlotCount) -> FreeSlots {
 // Hands out a free slot. It panics if there's none.
 pub inline fn FreeSlots.pop(edit self) -> u32 {
   if @stack_count == 0 {
-    hint.cold_path()
     (@stack_count, @next_word) = refill(edit @stack, edit @taken.words, @next_word)
   }
 
@@ -46,7 +44,6 @@ pub inline fn FreeSlots.pop(edit self) -> u32 {
 // Takes back a slot that was in use.
 pub inline fn FreeSlots.push(edit self, slot: u32) {
   if @stack_count == @stack.size {
-    hint.cold_path()
     @next_word = min(@next_word, spill(@stack, edit @taken.words))
     @stack_count = 0
   }
@@ -71,13 +68,12 @@ pub fn FreeSlots.end_sweep(edit self, take kept: SlotSet) -> Size {
 }
 
 // Moves the lowest free slots from the bitmap to an empty stack. Returns how many, and the next
-// word to look in. This and spill are given single fields, so that a caller's loop can keep the
-// others in registers.
-fn refill(edit stack: [u32], edit words: [u64], first_word: Size) -> (Size, Size) {
+// word to look in. This and spill are simd, which also keeps them from being inlined in a caller's
+// loop. They're given single fields, so that the loop can keep the others in registers.
+simd fn refill(edit stack: [u32], edit words: [u64], first_word: Size) -> (Size, Size) {
   claim 0 < result.0 <= stack.size
   claim every item in 0..result.0 { is_clear(old words, stack[item]) }
 
-  hint.no_inline()
   var count: Size = 0, at = first_word
   while count < batch_size and at < words.size {
     invariant every item in 0..count { is_clear(old words, stack[item]) }
@@ -101,14 +97,13 @@ fn refill(edit stack: [u32], edit words: [u64], first_word: Size) -> (Size, Size
 }
 
 // Puts these slots back in the bitmap, and returns the first word that changed.
-fn spill(slots: [u32], edit words: [u64]) -> Size {
+simd fn spill(slots: [u32], edit words: [u64]) -> Size {
   claim every other in 0..64 * words.size {
     if is_clear(words, other) {
       is_clear(old words, other) or any slot in slots { slot == other }
     }
   }
 
-  hint.no_inline()
   var lowest = u32.max_value()
   for slot in slots {
     words[slot / 64] &= ~bit_of(slot)
