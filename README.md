@@ -66,8 +66,8 @@ These times are from a busy shared machine, and vary by up to a factor of two.
 
 | Program | What it does | Time | Peak memory |
 |-|-|-|-|
-| bench/deep.stet | Solves three boards in 97 million moves, in a heap of 1,024 | 3.3 s | 0.5 MB |
-| bench/wide.stet | Drops, forks and moves 200,000 links for 400 rounds, in a heap of 2 million | 2.8 s | 18 MB |
+| bench/deep.stet | Solves three boards in 97 million moves, in a heap of 1,024 | 2.9 s | 0.5 MB |
+| bench/wide.stet | Drops, forks and moves 200,000 links for 400 rounds, in a heap of 2 million | 2.4 s | 18 MB |
 
 By bench/main.stet, a move in place takes about 6 ns, and a sweep about 0.1 ns a slot. Free slots are
 found in batches, so the odd `add`, `move` or `drop` takes longer than the rest, at worst in
