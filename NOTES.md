@@ -18,7 +18,7 @@
   it's moved.
 - A link that goes out of scope without `drop` holds its slot until the next sweep.
 - Dropping a retired link, or passing one to a sweep, panics like any other use of it.
-- A sweep panics if its closure exchanges its marker for that of a heap of another size.
+- A sweep's closure can sweep another heap, but one that exchanges the two markers doesn't compile.
 - A move that's off the board is refused as `:off_board`, even if the heap is also full.
 - `Board.of` accepts boards that can't be solved. The demo exits with 1 for those, and with 2 for
   arguments that aren't a board.

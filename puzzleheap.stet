@@ -199,8 +199,15 @@ pub fn BoardHeap.sweep(edit self, edit live: [Link]) {
 
 // The same as sweep, for links that aren't all in one list. The closure calls keep on each of them.
 pub fn BoardHeap.sweep_with(edit self, keep_live_links: fn(edit Marker)) {
-  var marker = Marker { first_address: @first_address, kept: @free_slots.begin_sweep() }
+  var marker = Marker {
+    boards: @boards,
+    first_address: @first_address,
+    kept: @free_slots.begin_sweep(),
+  }
+
   keep_live_links(edit marker)
+
+  // No program that compiles gets here with another marker, but the prover doesn't know that.
   if marker.kept.capacity != @boards.size { panic("the marker is from another heap") }
   @free_count = @free_slots.end_sweep(take marker.kept)
   @first_address += @boards.size
@@ -208,13 +215,21 @@ pub fn BoardHeap.sweep_with(edit self, keep_live_links: fn(edit Marker)) {
 }
 
 // Records which links a sweep has to keep.
-pub unique type Marker { first_address: FirstAddress, kept: SlotSet }
+pub unique type Marker {
+  // This borrow ties the marker to its sweep. Without it, a closure could exchange the markers of
+  // two heaps, and each would free the boards that it was told to keep.
+  boards: [Board],
+
+  first_address: FirstAddress,
+  kept: SlotSet,
+}
+  claim @kept.capacity == @boards.size
 
 // Keeps a link and its board alive. Keeping a link twice in one sweep is the same as once.
 pub fn Marker.keep(edit self, edit link: Link) {
-  require 0 <= link.address() - @first_address < 2 * @kept.capacity, "the link isn't live"
+  require 0 <= link.address() - @first_address < 2 * @boards.size, "the link isn't live"
 
-  capacity = @kept.capacity
+  capacity = @boards.size
   slot = link.address() - @first_address
   if slot >= capacity { return }  // It already has its new address.
   @kept.add(u32(slot))

@@ -141,12 +141,16 @@ test "a link that a sweep left out panics, and can't reach its slot's next board
   expect tasks.isolated(() => use_after_sweeps(use, false)) fails tasks.StopReport { .. }
 }
 
-fn exchange_markers() {
-  var small = BoardHeap.new(1), large = BoardHeap.new(2)
-  large.sweep_with((edit outer) => small.sweep_with((edit inner) => swap(edit outer, edit inner)))
-}
+test "two heaps can be swept at once, and each keeps its own boards" {
+  var first = BoardHeap.new(4), second = BoardHeap.new(each(2, 4))
+  _ = second.add(solved)
+  var in_first = first.add(after([:up])), in_second = second.add(after([:left]))
+  first.sweep_with((edit outer) => second.sweep_with((edit inner) => {
+    outer.keep(edit in_first)
+    inner.keep(edit in_second)
+  }))
 
-test "a sweep panics if its marker is exchanged for that of a heap of another size" {
-  sim.allow_panics(1)
-  expect tasks.isolated(() => exchange_markers()) fails tasks.StopReport { .. }
+  for _ in 1..first.capacity() { _ = first.add(solved) }
+  for _ in 1..second.capacity() { _ = second.add(solved) }
+  expect first.board(in_first) == after([:up]) and second.board(in_second) == after([:left])
 }

@@ -52,3 +52,12 @@ refused use-after-move 'heap.drop(link); heap.drop(link)'
 # A heap can't be copied, and its count can't be changed.
 refused unmet-trait 'other = copy heap; other.drop(link)'
 refused private-field 'heap.free_count = 4; heap.drop(link)'
+
+# A marker can't be exchanged for another heap's, which would free a board that was kept.
+in_both_sweeps() {
+  echo "heap.sweep_with((edit outer) => other.sweep_with((edit inner) => { $1 }))"
+}
+
+accepted "$(in_both_sweeps 'outer.keep(edit link); _ = inner')"
+refused borrow-escapes "$(in_both_sweeps 'outer.keep(edit link); swap(edit outer, edit inner)')"
+refused unmet-trait "$(in_both_sweeps 'outer.keep(edit link); inner = copy outer')"
