@@ -57,16 +57,26 @@ pub fn Board.solved() -> Board { Board { bits: 0xfedc_ba98_7654_321f } }
 
 // Makes a board from its tiles, row by row. Returns none unless they're 0 to 15, once each.
 pub fn Board.of(tiles: [Int]) -> Board? {
+  claim (result is not none) == (tiles.size == cell_count and are_different_tiles(tiles))
+  claim if result is some(board) {
+    every cell in 0..cell_count { board.tile(cell) == tiles[cell] }
+  }
+
   if tiles.size != cell_count { return none }
 
   var bits: u64 = 0, is_placed = [false; cell_count], blank: Cell = 0
   for cell, number in tiles {
-    // Only the blank's bits are 0 so far, and the later cells are still empty.
+    // The earlier cells have their tiles, and the later ones are still empty.
     invariant every at in 0..cell_count {
-      (four_bits(bits, at) == 0) == (at >= cell or (is_placed[0] and at == blank))
+      Int(four_bits(bits, at)) == if at < cell { tiles[at] } else { 0 }
     }
 
-    invariant if is_placed[0] { blank < cell }
+    invariant are_different_tiles(tiles[..cell])
+    invariant every tile in 0..cell_count {
+      is_placed[tile] == any at in 0..cell { tiles[at] == tile }
+    }
+
+    invariant if is_placed[0] { blank < cell and tiles[blank] == 0 }
 
     tile = try Tile.of(number)
     if is_placed[tile] { return none }
@@ -76,33 +86,39 @@ pub fn Board.of(tiles: [Int]) -> Board? {
     bits |= u64(tile) << (4 * cell)
   }
 
+  // Sixteen different tiles have to include the blank.
+  proof pigeonhole_in_range(tiles, tile => tile, 0, cell_count)
+  prove is_placed[0]
   proof rotating(bits, blank)
   Board { bits: bits.rotate_right(4 * blank) | u64(blank) }
 }
 
 pub fn Board.tile(self, cell: Cell) -> Tile {
+  spec place = (cell - Int(@bits & 15)) & 15
+
+  claim result == if place == 0 { 0 } else { Int(four_bits(@bits, place)) } by bits
+
   Int(((@bits & ~15) >> shift_for(cell - Int(@bits & 15))) & 15)
 }
 
 // Returns the cell that has no tile.
 pub fn Board.blank(self) -> Cell {
-  claim @tile(result) == 0 and every cell in 0..result { @tile(cell) != 0 }
+  claim every cell in 0..cell_count { (@tile(cell) == 0) == (cell == result) }
 
   Int(@bits & 15)
 }
 
 // Returns the board after a move, or none if the blank would go over the edge.
 pub fn Board.moved(self, direction: Direction) -> Board? {
+  spec blank = @blank()
+
+  claim (result is none) == (direction.step_from(blank) is none)
+
   // The blank and its neighbor change places, and every other tile stays where it is.
-  tested claim every blank in 0..cell_count {
-    if every cell in 0..cell_count { (@tile(cell) == 0) == (cell == blank) } {
-      match direction.step_from(blank) {
-        none => result is none
-        some(target) => result is some(after) and every cell in 0..cell_count {
-          after.tile(cell)
-            == @tile(if cell == blank { target } else if cell == target { blank } else { cell })
-        }
-      }
+  claim if result is some(after) and direction.step_from(blank) is some(target) {
+    every cell in 0..cell_count {
+      after.tile(cell)
+        == @tile(if cell == blank { target } else if cell == target { blank } else { cell })
     }
   }
 
@@ -133,6 +149,12 @@ inline fn slide(bits: u64, step: CellStep) -> u64 {
 // How far up a board's word it is to the cell that's this many after the blank, or before it.
 fn shift_for(cells: CellStep) -> Int { (4 * cells) & 63 }
 
+spec fn are_different_tiles(numbers: [Int]) -> Bool {
+  every at, number in numbers {
+    0 <= number < cell_count and every earlier in 0..at { numbers[earlier] != number }
+  }
+}
+
 spec fn four_bits(bits: u64, place: Cell) -> u64 { (bits >> (4 * place)) & 15 }
 
 proof fn placing_a_tile(bits: u64, cell: Cell, tile: Tile) {
@@ -143,6 +165,10 @@ proof fn placing_a_tile(bits: u64, cell: Cell, tile: Tile) {
 }
 
 proof fn rotating(bits: u64, blank: Cell) {
+  claim if four_bits(bits, blank) == 0 {
+    Int((bits.rotate_right(4 * blank) | u64(blank)) & 15) == blank
+  } by bits
+
   claim every place in 1..16 {
     four_bits(bits.rotate_right(4 * blank) | u64(blank), place)
       == four_bits(bits, (place + blank) & 15)
