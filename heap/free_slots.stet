@@ -5,6 +5,8 @@
 // and gets those slots back from the bitmap in order. That keeps boards that were made together
 // side by side in memory.
 
+part lemmas
+
 // Slots are numbered by a u32.
 pub type SlotCount = Int where 0 <= it <= 1 << 32
 
@@ -22,9 +24,14 @@ pub type FreeSlots {
   // Every slot in the words before this one is taken.
   next_word: Size = 0,
 } where stack_count <= stack.size and stack.size > 0
+  claim every at in 0..@stack_count { @stack[at] < @taken.capacity }
+  claim every slot in 0..64 * @next_word { not is_clear(@taken.words, slot) }
 
 // Every slot starts free.
 pub fn FreeSlots.new(capacity: SlotCount) -> FreeSlots {
+  claim result.capacity() == capacity and result.holds_each_once()
+  claim every slot in 0..capacity { result.has(slot) }
+
   // After an overflow, refills may have to read the whole bitmap again. The stack grows with the
   // heap, so that this comes to at most eight words for each slot that was freed.
   stack_size = capacity.clamp(1, max(2 * batch_size, capacity.ceil_div(512)))
@@ -33,6 +40,11 @@ pub fn FreeSlots.new(capacity: SlotCount) -> FreeSlots {
 
 // Hands out a free slot. It panics if there's none.
 pub inline fn FreeSlots.pop(edit self) -> u32 {
+  claim @capacity() == (old self).capacity()
+  claim result < @capacity() and (old self).has(result)
+  claim every other in 0..@capacity() { other == result or @has(other) == (old self).has(other) }
+  claim if (old self).holds_each_once() { @holds_each_once() and not @has(result) }
+
   if @stack_count == 0 {
     (@stack_count, @next_word) = refill(edit @stack, edit @taken.words, @next_word)
   }
@@ -43,6 +55,12 @@ pub inline fn FreeSlots.pop(edit self) -> u32 {
 
 // Takes back a slot that was in use.
 pub inline fn FreeSlots.push(edit self, slot: u32) {
+  proved require slot < @capacity()
+
+  claim @capacity() == (old self).capacity()
+  claim every other in 0..@capacity() { @has(other) == (other == slot or (old self).has(other)) }
+  claim if (old self).holds_each_once() and not (old self).has(slot) { @holds_each_once() }
+
   if @stack_count == @stack.size {
     @next_word = min(@next_word, spill(@stack, edit @taken.words))
     @stack_count = 0
@@ -55,15 +73,23 @@ pub inline fn FreeSlots.push(edit self, slot: u32) {
 // Lends out the bitmap as an empty set, so that a sweep needs no memory of its own. Nothing else
 // can be called until end_sweep has it back.
 pub fn FreeSlots.begin_sweep(edit self) -> SlotSet {
-  @taken.clear()
+  claim result.capacity == (old self).capacity()
+  claim every slot in 0..result.capacity { not result.has(slot) }
+
+  @stack_count = 0
+  @next_word = 0
+  clear(edit @taken.words, @taken.capacity)
   replace(edit @taken, SlotSet { capacity: 0, words: [] })
 }
 
 // Frees every slot that isn't in the set, and returns how many that is.
 pub fn FreeSlots.end_sweep(edit self, take kept: SlotSet) -> Size {
+  proved require @stack_count == 0 and @next_word == 0
+
+  claim @capacity() == kept.capacity and @holds_each_once()
+  claim every slot in 0..@capacity() { @has(slot) == not kept.has(slot) }
+
   @taken = kept
-  @stack_count = 0
-  @next_word = 0
   @taken.words.sum(word => (~word).count_ones())
 }
 
@@ -72,17 +98,43 @@ pub fn FreeSlots.end_sweep(edit self, take kept: SlotSet) -> Size {
 // loop. They're given single fields, so that the loop can keep the others in registers.
 simd fn refill(edit stack: [u32], edit words: [u64], first_word: Size) -> (Size, Size) {
   claim 0 < result.0 <= stack.size
-  claim every item in 0..result.0 { is_clear(old words, stack[item]) }
+  claim every item in 0..result.0 {
+    is_clear(old words, stack[item]) and every below in 0..item { stack[below] > stack[item] }
+  }
+
+  // It takes every free slot in the words that it passes, and no others.
+  claim every item in 0..result.0 { 64 * first_word <= stack[item] < 64 * result.1 }
+  claim every slot in 64 * first_word..64 * result.1 {
+    if is_clear(old words, slot) {
+      any item in 0..result.0 { stack[item] == slot }
+    }
+  }
+
+  claim every at in 0..words.size {
+    words[at] == if first_word <= at < result.1 { u64.max_value() } else { old words[at] }
+  }
 
   var count: Size = 0, at = first_word
   while count < batch_size and at < words.size {
-    invariant every item in 0..count { is_clear(old words, stack[item]) }
+    invariant first_word <= at and count <= stack.size
+    invariant lists_clear_slots(stack, count, old words, 64 * first_word, 64 * at)
+    invariant every other in 0..words.size {
+      words[other] == if first_word <= other < at { u64.max_value() } else { old words[other] }
+    }
 
     var free_bits = ~words[at]
     words[at] = u64.max_value()
+    spec var passed = 0
     while free_bits != 0 {
-      invariant count <= stack.size and (free_bits & old words[at]) == 0
+      invariant count <= stack.size and 0 <= passed <= 64
+      invariant every bit in 0..64 {
+        has_bit(free_bits, bit) == (bit >= passed and not has_bit(old words[at], bit))
+      }
 
+      invariant lists_clear_slots(stack, count, old words, 64 * first_word, 64 * at + passed)
+
+      proof taking_the_lowest_bit(free_bits)
+      spec passed = free_bits.trailing_zeros() + 1
       stack[count] = u32(64 * at + free_bits.trailing_zeros())
       count += 1
       free_bits &= free_bits - 1
@@ -98,14 +150,19 @@ simd fn refill(edit stack: [u32], edit words: [u64], first_word: Size) -> (Size,
 
 // Puts these slots back in the bitmap, and returns the first word that changed.
 simd fn spill(slots: [u32], edit words: [u64]) -> Size {
+  claim every slot in slots { slot >= 64 * result }
   claim every other in 0..64 * words.size {
-    if is_clear(words, other) {
-      is_clear(old words, other) or any slot in slots { slot == other }
-    }
+    is_clear(words, other) == (is_clear(old words, other) or any slot in slots { slot == other })
   }
 
   var lowest = u32.max_value()
-  for slot in slots {
+  for done, slot in slots {
+    invariant every at in 0..done { slots[at] >= lowest }
+    invariant every other in 0..64 * words.size {
+      is_clear(words, other)
+        == (is_clear(old words, other) or any at in 0..done { slots[at] == other })
+    }
+
     words[slot / 64] &= ~bit_of(slot)
     lowest = min(lowest, slot)
   }
@@ -117,21 +174,30 @@ simd fn spill(slots: [u32], edit words: [u64]) -> Size {
 // taken for free ones.
 pub type SlotSet { pub readonly capacity: SlotCount, words: List<u64> }
   claim @words.size == @capacity.ceil_div(64)
+  claim every slot in @capacity..64 * @words.size { not is_clear(@words, slot) }
 
 fn SlotSet.new(capacity: SlotCount) -> SlotSet {
-  var set = SlotSet { capacity, words: List.filled(capacity.ceil_div(64), u64(0)) }
-  set.clear()
-  set
+  var words = List.filled(capacity.ceil_div(64), u64(0))
+  clear(edit words, capacity)
+  SlotSet { capacity, words }
 }
 
-fn SlotSet.clear(edit self) {
-  @words.fill(0)
-  if @capacity % 64 != 0 {
-    @words[@capacity / 64] = u64.max_value() <<% (@capacity % 64)
-  }
+// Clears the bit of each slot, and sets those past the last one.
+fn clear(edit words: [u64], capacity: SlotCount) {
+  proved require words.size == capacity.ceil_div(64)
+
+  claim every slot in 0..64 * words.size { is_clear(words, slot) == (slot < capacity) }
+
+  words.fill(0)
+  if capacity % 64 != 0 { words[capacity / 64] = u64.max_value() <<% (capacity % 64) }
 }
 
-pub fn SlotSet.add(edit self, slot: u32) { @words[slot / 64] |= bit_of(slot) }
+pub fn SlotSet.add(edit self, slot: u32) {
+  claim @capacity == old @capacity
+  claim every other in 0..@capacity { @has(other) == (other == slot or (old self).has(other)) }
+
+  @words[slot / 64] |= bit_of(slot)
+}
 
 fn bit_of(slot: u32) -> u64 { u64(1) << Int(slot % 64) }
 
@@ -141,6 +207,16 @@ pub spec fn FreeSlots.has(self, slot: Int) -> Bool {
   is_clear(@taken.words, slot) or any at in 0..@stack_count { @stack[at] == slot }
 }
 
+// No slot is on the stack twice, or free in the bitmap as well. Only pushing a slot that's already
+// free can make this false.
+pub spec fn FreeSlots.holds_each_once(self) -> Bool {
+  every at in 0..@stack_count {
+    @taken.has(@stack[at]) and every below in 0..at { @stack[below] != @stack[at] }
+  }
+}
+
+pub spec fn SlotSet.has(self, slot: Int) -> Bool { not is_clear(@words, slot) }
+
 spec fn is_clear(words: [u64], slot: Int) -> Bool {
-  0 <= slot < 64 * words.size and ((words[slot / 64] >> (slot % 64)) & 1) == 0
+  0 <= slot < 64 * words.size and not has_bit(words[slot / 64], slot % 64)
 }
