@@ -31,6 +31,7 @@ pub type FreeSlots {
 pub fn FreeSlots.new(capacity: SlotCount) -> FreeSlots {
   claim result.capacity() == capacity and result.holds_each_once()
   claim every slot in 0..capacity { result.has(slot) }
+  claim result.count() == capacity
 
   // After an overflow, refills may have to read the whole bitmap again. The stack grows with the
   // heap, so that this comes to at most eight words for each slot that was freed.
@@ -44,6 +45,9 @@ pub inline fn FreeSlots.pop(edit self) -> u32 {
   claim result < @capacity() and (old self).has(result)
   claim every other in 0..@capacity() { other == result or @has(other) == (old self).has(other) }
   claim if (old self).holds_each_once() { @holds_each_once() and not @has(result) }
+  claim if (old self).holds_each_once() { @count() == (old self).count() - 1 } by {
+    one_more_is_free(self, old self, result)
+  }
 
   if @stack_count == 0 {
     (@stack_count, @next_word) = refill(edit @stack, edit @taken.words, @next_word)
@@ -60,6 +64,9 @@ pub inline fn FreeSlots.push(edit self, slot: u32) {
   claim @capacity() == (old self).capacity()
   claim every other in 0..@capacity() { @has(other) == (other == slot or (old self).has(other)) }
   claim if (old self).holds_each_once() and not (old self).has(slot) { @holds_each_once() }
+  claim if not (old self).has(slot) { @count() == (old self).count() + 1 } by {
+    one_more_is_free(old self, self, slot)
+  }
 
   if @stack_count == @stack.size {
     @next_word = min(@next_word, spill(@stack, edit @taken.words))
@@ -88,8 +95,10 @@ pub fn FreeSlots.end_sweep(edit self, take kept: SlotSet) -> Size {
 
   claim @capacity() == kept.capacity and @holds_each_once()
   claim every slot in 0..@capacity() { @has(slot) == not kept.has(slot) }
+  claim result == @count()
 
   @taken = kept
+  proof counting_the_bitmap(self)
   @taken.words.sum(word => (~word).count_ones())
 }
 
@@ -206,6 +215,8 @@ pub spec fn FreeSlots.capacity(self) -> Int { @taken.capacity }
 pub spec fn FreeSlots.has(self, slot: Int) -> Bool {
   is_clear(@taken.words, slot) or any at in 0..@stack_count { @stack[at] == slot }
 }
+
+pub spec fn FreeSlots.count(self) -> Int { range_list(0, @capacity()).count(slot => @has(slot)) }
 
 // No slot is on the stack twice, or free in the bitmap as well. Only pushing a slot that's already
 // free can make this false.
