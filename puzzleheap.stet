@@ -67,9 +67,28 @@ pub unique type BoardHeap {
   pub readonly sweep_count: Int = 0,
 } where free_count <= boards.size <= 1 << 32
   claim @free_slots.capacity() == @boards.size
+  claim every pub method { @capacity() == (old self).capacity() }
+  // drop has its own claim, since it relies on being given one of this heap's links.
+  claim every pub method except [drop] {
+    if (old self).is_sound() { @is_sound() }
+  }
+  // Only a sweep changes which links are live, or which slot one leads to.
+  claim every pub method except [sweep, sweep_with] {
+    every other: Link {
+      @is_live(other) == (old self).is_live(other) and @slot(other) == (old self).slot(other)
+    }
+  }
+  // A retired link never comes back.
+  claim every pub method {
+    every other: Link {
+      if (old self).is_retired(other) { @is_retired(other) and not @is_live(other) }
+    }
+  }
 
 // Makes an empty heap. This is the only call that allocates memory.
 pub fn BoardHeap.new(capacity: Capacity) -> BoardHeap {
+  claim result.is_sound() and result.capacity() == capacity and result.free_count == capacity
+
   BoardHeap {
     boards: List.filled(capacity, Board.solved()),
     free_slots: FreeSlots.new(capacity),
@@ -89,6 +108,7 @@ pub fn BoardHeap.is_live(self, link: Link) -> Bool {
 pub inline fn BoardHeap.add(edit self, start: Board) -> Link fails Refusal {
   claim never allocates
   claim fails == (old @free_count == 0)
+  claim never fails :off_board
   claim if succeeds {
     result.is_unique() and @board(result) == start and @free_count == old @free_count - 1
   }
@@ -99,6 +119,9 @@ pub inline fn BoardHeap.add(edit self, start: Board) -> Link fails Refusal {
   claim every slot in 0..@boards.size {
     if not (old self).is_free(slot) { @boards[slot] == old @boards[slot] }
   }
+
+  // It takes just the link's slot, and frees none.
+  claim if succeeds and (old self).is_sound() { @has_taken(@slot(result), old self) }
 
   if @free_count == 0 { fail :full }
   @free_count -= 1
@@ -128,6 +151,7 @@ pub inline fn BoardHeap.move(edit self, edit link: Link, direction: Direction) f
 
   claim never allocates
   claim fails == (after_move is none or (not (old link).is_unique() and old @free_count == 0))
+  claim (fails :off_board) == (after_move is none)
   claim if succeeds { link.is_unique() and @board(link) == after_move }
   claim if succeeds {
     @free_count == old @free_count - Int(not (old link).is_unique())
@@ -140,6 +164,20 @@ pub inline fn BoardHeap.move(edit self, edit link: Link, direction: Direction) f
     if not (old self).is_free(slot) and @boards[slot] != old @boards[slot] {
       (old link).is_unique() and (old link).address() == @first_address + slot
     }
+  }
+
+  // A unique link keeps its slot, and a shared one takes a free slot. Neither frees any.
+  claim if succeeds and (old self).is_sound() {
+    if (old link).is_unique() {
+      identical(link, old link) and identical(@free_slots, old @free_slots)
+    } else {
+      @has_taken(@slot(link), old self)
+    }
+  }
+
+  claim if succeeds {
+    @moves_in_place == old @moves_in_place + Int((old link).is_unique())
+      and @moves_copied == old @moves_copied + Int(not (old link).is_unique())
   }
 
   slot = @slot_of(link)
@@ -161,12 +199,12 @@ pub inline fn BoardHeap.drop(edit self, take link: Link) {
   claim @free_count == old @free_count + Int((old link).is_unique())
   claim @boards == old @boards
 
-  // The only slot that it can free is a unique link's own.
+  // It frees a unique link's slot, and leaves every other slot as it was.
   claim every slot in 0..@boards.size {
-    if @is_free(slot) and not (old self).is_free(slot) {
-      (old link).is_unique() and (old link).address() == @first_address + slot
-    }
+    @is_free(slot) == ((old self).is_free(slot) or (link.is_unique() and slot == @slot(link)))
   }
+
+  claim if (old self).is_sound() and (old self).holds(link) { @is_sound() }
 
   slot = @slot_of(link)
   if link.is_unique() {
@@ -194,11 +232,23 @@ pub fn BoardHeap.sweep(edit self, edit live: [Link]) {
     @is_free(slot) or any link in live { @slot_of(link) == slot }
   }
 
+  // Every link that it wasn't given is retired.
+  claim every other: Link {
+    if (old self).is_live(other) { @is_retired(other) }
+  }
+
   @sweep_with((edit marker) => for edit link in live { marker.keep(edit link) })
 }
 
 // The same as sweep, for links that aren't all in one list. The closure calls keep on each of them.
 pub fn BoardHeap.sweep_with(edit self, keep_live_links: fn(edit Marker)) {
+  claim @is_sound() and @boards == old @boards and @sweep_count == old @sweep_count + 1
+
+  // A link is retired unless keep has changed it.
+  claim every other: Link {
+    if (old self).is_live(other) { @is_retired(other) }
+  }
+
   var marker = Marker {
     boards: @boards,
     first_address: @first_address,
@@ -229,6 +279,20 @@ pub unique type Marker {
 pub fn Marker.keep(edit self, edit link: Link) {
   require 0 <= link.address() - @first_address < 2 * @boards.size, "the link isn't live"
 
+  spec offset = (old link).address() - old @first_address
+  spec was_kept = offset >= old @boards.size
+
+  claim @first_address == old @first_address and @boards.size == old @boards.size
+  claim link.is_unique() == (old link).is_unique()
+  claim if was_kept { identical(self, old self) and identical(link, old link) }
+
+  // The link gets the address that its slot will have after the sweep, and just that slot is
+  // marked.
+  claim if not was_kept {
+    link.address() == @first_address + @boards.size + offset
+      and every at in 0..@boards.size { @kept.has(at) == (at == offset or (old @kept).has(at)) }
+  }
+
   capacity = @boards.size
   slot = link.address() - @first_address
   if slot >= capacity { return }  // It already has its new address.
@@ -242,4 +306,26 @@ fn BoardHeap.slot_of(self, link: Link) -> Int {
   link.address() - @first_address
 }
 
-spec fn BoardHeap.is_free(self, slot: Int) -> Bool { @free_slots.has(slot) }
+internal spec fn BoardHeap.slot(self, link: Link) -> Int { link.address() - @first_address }
+
+internal spec fn BoardHeap.is_free(self, slot: Int) -> Bool { @free_slots.has(slot) }
+
+internal spec fn BoardHeap.is_retired(self, link: Link) -> Bool { link.address() < @first_address }
+
+// The link is live, and its slot is in use.
+internal spec fn BoardHeap.holds(self, link: Link) -> Bool {
+  0 <= @slot(link) < @boards.size and not @is_free(@slot(link))
+}
+
+// free_count is the number of free slots, and each of them can be handed out just once. This can't
+// be a claim on the type, since dropping another heap's link may free a slot twice.
+internal spec fn BoardHeap.is_sound(self) -> Bool {
+  @free_count == @free_slots.count() and @free_slots.holds_each_once()
+}
+
+// This slot was free before and isn't now, and that's the only change to which slots are free.
+spec fn BoardHeap.has_taken(self, slot: Int, before: BoardHeap) -> Bool {
+  before.is_free(slot) and every other in 0..@boards.size {
+    @is_free(other) == (before.is_free(other) and other != slot)
+  }
+}
