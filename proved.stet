@@ -1,0 +1,91 @@
+// Proves SPEC.md's rules over any run of calls on one heap. This file is only here for its proofs,
+// and the package's users can't import it.
+import ./puzzleheap { Board, BoardHeap, Capacity, Direction, Link }
+
+// A step's Size picks one of the links, and the step does nothing if there's no such link.
+pub type Step =
+  | add(Board)
+  | duplicate(Size)
+  | move(Size, Direction)
+  | drop(Size)
+  | lose(Size)  // The link goes away without the heap being told.
+  | sweep
+
+// A heap, and every live link to it.
+pub type World {
+  heap: BoardHeap,
+  links: List<Link> = [],
+
+  // What each link's holder would have if every move copied. These are never read from the heap.
+  copies: List<Board> = [],
+}
+  claim @heap.is_sound() and @copies.size == @links.size
+  // No reachable board is freed.
+  claim every link in @links { @heap.holds(link) }
+  // A link marked unique is the only live link to its board.
+  claim every at, link in @links {
+    every other_at, other in @links {
+      if link.is_unique() and other_at != at { @heap.slot(other) != @heap.slot(link) }
+    }
+  }
+  // Every holder sees what it would if every move copied.
+  claim every at, link in @links { @heap.board(link) == @copies[at] }
+
+// The result is a World, so it has to meet the claims above, whatever the steps are.
+pub fn run(capacity: Capacity, steps: [Step]) -> World {
+  var world = World { heap: BoardHeap.new(capacity) }
+  for step in steps { world.take_step(step) }
+  world
+}
+
+fn World.take_step(edit self, step: Step) {
+  match step {
+    :add(start) => @add(start)
+    :duplicate(at) => if at < @links.size { @duplicate(at) }
+    :move(at, direction) => if at < @links.size { @move(at, direction) }
+    :drop(at) => if at < @links.size { @drop(at) }
+    :lose(at) => if at < @links.size { @lose(at) }
+    :sweep => @sweep()
+  }
+}
+
+fn World.add(edit self, start: Board) {
+  claim @copies == if old @heap.free_count > 0 { old @copies + [start] } else { old @copies }
+
+  link = @heap.add(start) catch _ { return }
+  @links.push(link)
+  @copies.push(start)
+}
+
+fn World.duplicate(edit self, at: Size) {
+  require at < @links.size
+
+  twin = @heap.duplicate(edit @links[at])
+  @links.push(twin)
+  @copies.push(@copies[at])
+}
+
+fn World.move(edit self, at: Size, direction: Direction) {
+  require at < @links.size
+
+  // The copy doesn't go by the heap's answer, so a move that's wrongly refused would show.
+  has_room = @links[at].is_unique() or @heap.free_count > 0
+  if has_room and @copies[at].moved(direction) is some(after) { @copies[at] = after }
+  @heap.move(edit @links[at], direction) catch _ {}
+}
+
+fn World.drop(edit self, at: Size) {
+  require at < @links.size
+
+  @heap.drop(@links.swap_remove(at))
+  _ = @copies.swap_remove(at)
+}
+
+fn World.lose(edit self, at: Size) {
+  require at < @links.size
+
+  _ = @links.swap_remove(at)
+  _ = @copies.swap_remove(at)
+}
+
+fn World.sweep(edit self) { @heap.sweep(edit @links) }
