@@ -10,11 +10,16 @@ pub type Step =
   | drop(Size)
   | lose(Size)  // The link goes away without the heap being told.
   | sweep
+  | sweep_with(Size, List<Size>)  // It keeps this many of the first links, in this order.
+  | swap(Size, Size)              // This lets any of the links be the first ones.
 
 // A heap, and every live link to it.
 pub type World {
   heap: BoardHeap,
   links: List<Link> = [],
+
+  // The links that a sweep left out, which their holders still have.
+  retired: List<Link> = [],
 
   // What each link's holder would have if every move copied. These are never read from the heap.
   copies: List<Board> = [],
@@ -30,6 +35,8 @@ pub type World {
   }
   // Every holder sees what it would if every move copied.
   claim every at, link in @links { @heap.board(link) == @copies[at] }
+  // A link that a sweep left out is never live again.
+  claim every link in @retired { @heap.is_retired(link) and not @heap.is_live(link) }
 
 // The result is a World, so it has to meet the claims above, whatever the steps are.
 pub fn run(capacity: Capacity, steps: [Step]) -> World {
@@ -46,6 +53,10 @@ fn World.take_step(edit self, step: Step) {
     :drop(at) => if at < @links.size { @drop(at) }
     :lose(at) => if at < @links.size { @lose(at) }
     :sweep => @sweep()
+    :sweep_with(count, order) => if count <= @links.size and covers(order, count) {
+      @sweep_with(count, order)
+    }
+    :swap(a, b) => if a < @links.size and b < @links.size { @swap(a, b) }
   }
 }
 
@@ -88,4 +99,54 @@ fn World.lose(edit self, at: Size) {
   _ = @copies.swap_remove(at)
 }
 
-fn World.sweep(edit self) { @heap.sweep(edit @links) }
+fn World.sweep(edit self) {
+  claim @wastes_no_slot()
+
+  @heap.sweep(edit @links)
+}
+
+// A closure can do nothing with its marker but call keep, so this one stands for any other.
+fn World.sweep_with(edit self, count: Size, order: [Size]) {
+  require count <= @links.size and covers(order, count)
+
+  claim @wastes_no_slot()
+
+  @retired.append(@links.split_off(count))
+  @copies.truncate(count)
+  spec heap = @heap
+  spec links = @links
+  @heap.sweep_with(
+    (edit marker) => for done, at in order {
+      invariant @links.size == count
+      invariant every i in 0..count {
+        @links[i].is_unique() == links[i].is_unique()
+          and heap.slot(@links[i])
+            == heap.slot(links[i]) + if order[..done].has(i) { heap.capacity() } else { 0 }
+      }
+
+      invariant every slot in 0..heap.capacity() {
+        marker.has_kept(slot) == any i in 0..done { heap.slot(links[order[i]]) == slot }
+      }
+
+      marker.keep(edit @links[at])
+    }
+  )
+}
+
+fn World.swap(edit self, a: Size, b: Size) {
+  require a < @links.size and b < @links.size
+
+  @links.swap(a, b)
+  @copies.swap(a, b)
+}
+
+// Whether the order has just the numbers below count. It may repeat them.
+fn covers(order: [Size], count: Size) -> Bool {
+  order.all(at => at < count) and every at in 0..count { order.has(at) }
+}
+
+spec fn World.wastes_no_slot(self) -> Bool {
+  every slot in 0..@heap.capacity() {
+    @heap.is_free(slot) or any link in @links { @heap.slot(link) == slot }
+  }
+}

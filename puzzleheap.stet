@@ -131,7 +131,11 @@ pub inline fn BoardHeap.add(edit self, start: Board) -> Link fails Refusal {
   Link { bits: u64(@first_address + slot) << 1 }
 }
 
-pub fn BoardHeap.board(self, link: Link) -> Board { @boards[@slot_of(link)] }
+pub fn BoardHeap.board(self, link: Link) -> Board {
+  claim @is_live(link)
+
+  @boards[@slot_of(link)]
+}
 
 // Marks the link as shared, and returns a second shared link to the same board.
 pub fn BoardHeap.duplicate(self, edit link: Link) -> Link {
@@ -150,6 +154,7 @@ pub inline fn BoardHeap.move(edit self, edit link: Link, direction: Direction) f
   spec after_move = (old self).board(old link).moved(direction)
 
   claim never allocates
+  claim (old self).is_live(old link)
   claim fails == (after_move is none or (not (old link).is_unique() and old @free_count == 0))
   claim (fails :off_board) == (after_move is none)
   claim if succeeds { link.is_unique() and @board(link) == after_move }
@@ -196,6 +201,7 @@ pub inline fn BoardHeap.move(edit self, edit link: Link, direction: Direction) f
 // because one bit can't tell whether this was its last link.
 pub inline fn BoardHeap.drop(edit self, take link: Link) {
   claim never allocates
+  claim (old self).is_live(link)
   claim @free_count == old @free_count + Int((old link).is_unique())
   claim @boards == old @boards
 
@@ -290,7 +296,7 @@ pub fn Marker.keep(edit self, edit link: Link) {
   // marked.
   claim if not was_kept {
     link.address() == @first_address + @boards.size + offset
-      and every at in 0..@boards.size { @kept.has(at) == (at == offset or (old @kept).has(at)) }
+      and every at in 0..@boards.size { @has_kept(at) == (at == offset or (old self).has_kept(at)) }
   }
 
   capacity = @boards.size
@@ -311,6 +317,8 @@ internal spec fn BoardHeap.slot(self, link: Link) -> Int { link.address() - @fir
 internal spec fn BoardHeap.is_free(self, slot: Int) -> Bool { @free_slots.has(slot) }
 
 internal spec fn BoardHeap.is_retired(self, link: Link) -> Bool { link.address() < @first_address }
+
+internal spec fn Marker.has_kept(self, slot: Int) -> Bool { @kept.has(slot) }
 
 // The link is live, and its slot is in use.
 internal spec fn BoardHeap.holds(self, link: Link) -> Bool {
