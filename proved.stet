@@ -45,6 +45,16 @@ pub fn run(capacity: Capacity, steps: [Step]) -> World {
   world
 }
 
+// The other claims say nothing of a call that panics. This one says that none does, for as long as
+// the heap's 63-bit counters and addresses last.
+pub fn take_step_safely(edit world: World, step: Step) {
+  proved require world.heap.has_numbers_left()
+
+  claim never panics
+
+  world.take_step(step)
+}
+
 fn World.take_step(edit self, step: Step) {
   match step {
     :add(start) => @add(start)

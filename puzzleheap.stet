@@ -282,7 +282,7 @@ pub unique type Marker {
   claim @kept.capacity == @boards.size
 
 // Keeps a link and its board alive. Keeping a link twice in one sweep is the same as once.
-pub fn Marker.keep(edit self, edit link: Link) {
+pub inline fn Marker.keep(edit self, edit link: Link) {
   require 0 <= link.address() - @first_address < 2 * @boards.size, "the link isn't live"
 
   spec offset = (old link).address() - old @first_address
@@ -329,6 +329,12 @@ internal spec fn BoardHeap.holds(self, link: Link) -> Bool {
 // be a claim on the type, since dropping another heap's link may free a slot twice.
 internal spec fn BoardHeap.is_sound(self) -> Bool {
   @free_count == @free_slots.count() and @free_slots.holds_each_once()
+}
+
+// The next call can't overflow a counter, or run out of addresses.
+internal spec fn BoardHeap.has_numbers_left(self) -> Bool {
+  max(max(@moves_in_place, @moves_copied), @sweep_count) < Int.max_value()
+    and @first_address + @boards.size <= Int.max_value() - (1 << 32)
 }
 
 // This slot was free before and isn't now, and that's the only change to which slots are free.

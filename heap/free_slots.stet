@@ -24,6 +24,7 @@ pub type FreeSlots {
   // Every slot in the words before this one is taken.
   next_word: Size = 0,
 } where stack_count <= stack.size and stack.size > 0
+  claim @stack.size >= min(@taken.capacity, 2 * batch_size)
   claim every at in 0..@stack_count { @stack[at] < @taken.capacity }
   claim every slot in 0..64 * @next_word { not is_clear(@taken.words, slot) }
 
@@ -51,6 +52,7 @@ pub inline fn FreeSlots.pop(edit self) -> u32 {
 
   if @stack_count == 0 {
     (@stack_count, @next_word) = refill(edit @stack, edit @taken.words, @next_word)
+    if @stack_count == 0 { panic("a slot is only asked for when one is free") }
   }
 
   @stack_count -= 1
@@ -92,6 +94,7 @@ pub fn FreeSlots.begin_sweep(edit self) -> SlotSet {
 // Frees every slot that isn't in the set, and returns how many that is.
 pub fn FreeSlots.end_sweep(edit self, take kept: SlotSet) -> Size {
   proved require @stack_count == 0 and @next_word == 0
+  proved require @stack.size >= min(kept.capacity, 2 * batch_size)
 
   claim @capacity() == kept.capacity and @holds_each_once()
   claim every slot in 0..@capacity() { @has(slot) == not kept.has(slot) }
@@ -106,7 +109,11 @@ pub fn FreeSlots.end_sweep(edit self, take kept: SlotSet) -> Size {
 // word to look in. This and spill are simd, which also keeps them from being inlined in a caller's
 // loop. They're given single fields, so that the loop can keep the others in registers.
 simd fn refill(edit stack: [u32], edit words: [u64], first_word: Size) -> (Size, Size) {
-  claim 0 < result.0 <= stack.size
+  // The stack has room for a batch and the rest of its last word, or else for every slot.
+  proved require stack.size >= batch_size + 64
+    or every slot in stack.size..64 * words.size { not is_clear(words, slot) }
+
+  claim result.0 <= stack.size and (result.0 > 0 or result.1 >= words.size)
   claim every item in 0..result.0 {
     is_clear(old words, stack[item]) and every below in 0..item { stack[below] > stack[item] }
   }
@@ -125,7 +132,7 @@ simd fn refill(edit stack: [u32], edit words: [u64], first_word: Size) -> (Size,
 
   var count: Size = 0, at = first_word
   while count < batch_size and at < words.size {
-    invariant first_word <= at and count <= stack.size
+    invariant first_word <= at and count <= min(stack.size, 64 * at)
     invariant lists_clear_slots(stack, count, old words, 64 * first_word, 64 * at)
     invariant every other in 0..words.size {
       words[other] == if first_word <= other < at { u64.max_value() } else { old words[other] }
@@ -136,6 +143,7 @@ simd fn refill(edit stack: [u32], edit words: [u64], first_word: Size) -> (Size,
     spec var passed = 0
     while free_bits != 0 {
       invariant count <= stack.size and 0 <= passed <= 64
+      invariant count <= min(batch_size, 64 * at) + passed
       invariant every bit in 0..64 {
         has_bit(free_bits, bit) == (bit >= passed and not has_bit(old words[at], bit))
       }
@@ -152,7 +160,6 @@ simd fn refill(edit stack: [u32], edit words: [u64], first_word: Size) -> (Size,
     at += 1
   }
 
-  if count == 0 { panic("a slot is only asked for when one is free") }
   stack[..count].reverse()  // The lowest goes on top.
   (count, at)
 }
@@ -202,6 +209,8 @@ fn clear(edit words: [u64], capacity: SlotCount) {
 }
 
 pub fn SlotSet.add(edit self, slot: u32) {
+  proved require slot < @capacity
+
   claim @capacity == old @capacity
   claim every other in 0..@capacity { @has(other) == (other == slot or (old self).has(other)) }
 
@@ -216,7 +225,12 @@ pub spec fn FreeSlots.has(self, slot: Int) -> Bool {
   is_clear(@taken.words, slot) or any at in 0..@stack_count { @stack[at] == slot }
 }
 
-pub spec fn FreeSlots.count(self) -> Int { range_list(0, @capacity()).count(slot => @has(slot)) }
+pub spec fn FreeSlots.count(self) -> Int {
+  claim (result == 0) == every slot in 0..@capacity() { not @has(slot) }
+  claim (result == @capacity()) == every slot in 0..@capacity() { @has(slot) }
+
+  range_list(0, @capacity()).count(slot => @has(slot))
+}
 
 // No slot is on the stack twice, or free in the bitmap as well. Only pushing a slot that's already
 // free can make this false.
