@@ -112,10 +112,10 @@ test "keeping a link twice is the same as keeping it once" {
 
 type Use = read_board | duplicate | move | drop | keep | sweep
 
-// Uses a link after two sweeps. If they left it out, another board has taken its slot.
-fn use_after_sweeps(use: Use, is_kept: Bool) {
+// Uses a link after some sweeps. If they left it out, another board has taken its slot.
+fn use_after_sweeps(use: Use, sweep_count: Size, is_kept: Bool) {
   var heap = BoardHeap.new(1), link = heap.add(solved)
-  for _ in 0..2 {
+  for _ in 0..sweep_count {
     heap.sweep_with((edit marker) => if is_kept { marker.keep(edit link) })
   }
 
@@ -134,11 +134,11 @@ fn use_after_sweeps(use: Use, is_kept: Bool) {
 }
 
 test "a link that a sweep left out panics, and can't reach its slot's next board" {
-  use = each(Use.all)
-  expect use_after_sweeps(use, true) succeeds
+  (use, count) = (each(Use.all), each(1, 2))
+  expect use_after_sweeps(use, count, true) succeeds
 
   sim.allow_panics(1)
-  expect tasks.isolated(() => use_after_sweeps(use, false)) fails tasks.StopReport { .. }
+  expect tasks.isolated(() => use_after_sweeps(use, count, false)) fails tasks.StopReport { .. }
 }
 
 test "two heaps can be swept at once, and each keeps its own boards" {
@@ -153,4 +153,30 @@ test "two heaps can be swept at once, and each keeps its own boards" {
   for _ in 1..first.capacity() { _ = first.add(solved) }
   for _ in 1..second.capacity() { _ = second.add(solved) }
   expect first.board(in_first) == after([:up]) and second.board(in_second) == after([:left])
+}
+
+// Sweeps a heap that has addresses left for two more sweeps.
+fn sweep_near_last_address(sweep_count: Size) {
+  var heap = BoardHeap.new(3)
+  heap.first_address = Int.max_value() - (1 << 32) - 2 * 3
+  var link = heap.add(after([:up]))
+  for _ in 0..sweep_count { heap.sweep_with((edit marker) => marker.keep(edit link)) }
+  expect link.is_unique() and heap.board(link) == after([:up])
+}
+
+test "a heap that runs out of addresses panics, and doesn't use old ones again" {
+  sweep_near_last_address(2)
+
+  sim.allow_panics(1)
+  expect tasks.isolated(() => sweep_near_last_address(3)) fails tasks.StopReport { .. }
+}
+
+fn drop_in_another_heap() {
+  var maker = BoardHeap.new(1), empty = BoardHeap.new(1)
+  empty.drop(maker.add(solved))
+}
+
+test "an empty heap won't free a slot for another heap's link" {
+  sim.allow_panics(1)
+  expect tasks.isolated(() => drop_in_another_heap()) fails tasks.StopReport { .. }
 }
