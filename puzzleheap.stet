@@ -243,7 +243,22 @@ pub fn BoardHeap.sweep(edit self, edit live: [Link]) {
     if (old self).is_live(other) { @is_retired(other) }
   }
 
-  @sweep_with((edit marker) => for edit link in live { marker.keep(edit link) })
+  @sweep_with(
+    (edit marker) => for done, edit link in live {
+      // The links that are done have their new addresses, and the rest are as they were.
+      invariant every at, was in old live {
+        live[at].is_unique() == was.is_unique()
+          and live[at].address() == was.address() + if at < done { old @boards.size } else { 0 }
+      }
+
+      // Just their slots are kept.
+      invariant every slot in 0..old @boards.size {
+        marker.has_kept(slot) == any at in 0..done { (old self).slot((old live)[at]) == slot }
+      }
+
+      marker.keep(edit link)
+    }
+  )
 }
 
 // The same as sweep, for links that aren't all in one list. The closure calls keep on each of them.
