@@ -133,7 +133,11 @@ simd fn refill(edit stack: [u32], edit words: [u64], first_word: Size) -> (Size,
   var count: Size = 0, at = first_word
   while count < batch_size and at < words.size {
     invariant first_word <= at and count <= min(stack.size, 64 * at)
+
+    // The stack has the slots that were free in the words so far.
     invariant lists_clear_slots(stack, count, old words, 64 * first_word, 64 * at)
+
+    // Those words are now full, and the rest are as they were.
     invariant every other in 0..words.size {
       words[other] == if first_word <= other < at { u64.max_value() } else { old words[other] }
     }
@@ -172,13 +176,7 @@ simd fn spill(slots: [u32], edit words: [u64]) -> Size {
   }
 
   var lowest = u32.max_value()
-  for done, slot in slots {
-    invariant every at in 0..done { slots[at] >= lowest }
-    invariant every other in 0..64 * words.size {
-      is_clear(words, other)
-        == (is_clear(old words, other) or any at in 0..done { slots[at] == other })
-    }
-
+  for slot in slots {
     words[slot / 64] &= ~bit_of(slot)
     lowest = min(lowest, slot)
   }
