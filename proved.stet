@@ -128,12 +128,15 @@ fn World.sweep_with(edit self, count: Size, order: [Size]) {
   @heap.sweep_with(
     (edit marker) => for done, at in order {
       invariant @links.size == count
+
+      // A link has its new address once the order has reached it.
       invariant every i in 0..count {
         @links[i].is_unique() == links[i].is_unique()
           and heap.slot(@links[i])
             == heap.slot(links[i]) + if order[..done].has(i) { heap.capacity() } else { 0 }
       }
 
+      // Just those links' slots are kept.
       invariant every slot in 0..heap.capacity() {
         marker.has_kept(slot) == any i in 0..done { heap.slot(links[order[i]]) == slot }
       }
@@ -141,6 +144,15 @@ fn World.sweep_with(edit self, count: Size, order: [Size]) {
       marker.keep(edit @links[at])
     }
   )
+
+  // The order reached every link, so each leads to the slot that it did before.
+  prove every i in 0..count { @heap.slot(@links[i]) == heap.slot(links[i]) } by {
+    prove order[..order.size] == order
+    prove order.has(i)
+  }
+
+  // So none of their slots was freed.
+  prove every at in order { not @heap.is_free(heap.slot(links[at])) }
 }
 
 fn World.swap(edit self, a: Size, b: Size) {
