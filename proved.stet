@@ -26,7 +26,7 @@ pub type World {
 }
   claim @heap.is_sound() and @copies.size == @links.size
   // No reachable board is freed.
-  claim every link in @links { @heap.holds(link) }
+  claim every link in @links { @heap.is_live(link) and @heap.holds(link) }
   // A link marked unique is the only live link to its board.
   claim every at, link in @links {
     every other_at, other in @links {
