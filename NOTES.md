@@ -2,7 +2,8 @@
 
 ## Open questions
 - Does a program ever need several heaps at once? SPEC.md speaks of one, so a link doesn't say which
-  heap made it, and giving it to another heap isn't reliably caught.
+  heap made it, and giving it to another heap isn't reliably caught. The rules below are for a heap
+  that's only given its own links.
 
 ## Rules that must always hold
 1. If my link is marked unique, nobody else has a live link to my board.

@@ -77,24 +77,46 @@ A packed board is only 8 bytes, so what an avoided copy saves is mostly a slot a
 If your search never stores boards, plain `Board` values need no heap at all.
 
 ## What's proved, and what's tested
-These are proved of each call that doesn't panic:
-- `add` and `move` fail only when there's no room or the move is off the board, and then change nothing.
-- `add` returns a unique link to the board that it was given, and `move` leaves its link unique and
-  leading to what `Board.moved` returns. `duplicate` leaves two shared links to the same slot.
-- Neither `add` nor `move` overwrites a slot that isn't free, except that of a unique link that's moved.
-- `drop` changes no board, frees one slot if the link is unique, and can free only that link's slot.
-- After `sweep`, each link that it was given is live, has the same board and bit, and its slot isn't
-  free. Every other slot is free.
+**Proved over any run.** proved.stet starts from a new heap of any capacity, and adds, duplicates,
+moves, drops, loses and sweeps links in any order. After every step:
+- A unique link is the only live link to its board.
+- Each link that's still held, and that no sweep left out, is live, and its slot isn't free.
+- Every holder sees the board that it would if every move copied.
+- `free_count` is the number of free slots, and each of them can be handed out just once.
+- A link that a sweep left out is never live again.
+- If the step was a sweep, every slot that no kept link reaches is free.
+
+None of those steps panics, until a counter or the heap's addresses run out, at about 2^63. Each sweep
+uses up as many addresses as the heap has slots.
+
+**Proved of each call that doesn't panic.**
+- `Board.of` accepts just the lists that have 0 to 15 once each, and its board has those tiles.
+- `Board.moved` exchanges the blank with its neighbor, leaves the other tiles, and returns none just
+  at the edge.
+- `add` and `move` fail just when there's no room or the move is off the board, and then change nothing.
+- `add` and `move` leave their link unique. `duplicate` leaves two shared links to the same slot.
+- `add` and a move through a shared link each take one free slot, and free none. A move through a
+  unique link takes none. `move` counts each kind.
+- `drop` frees a unique link's slot and no other, and changes no board.
+- `sweep` leaves the bit of each link that it keeps as it was. Only a sweep changes which links are live.
 - `add`, `move`, `drop` and `sweep` don't allocate memory.
 
-These are only tested:
-- Over a whole run, a unique link is the only live one to its board, no reachable board is freed, and
-  every holder sees what it would if every move copied. Generated runs are compared, after each step,
-  with a model that always copies.
-- `sweep_with` does the same as `sweep` with your own closure, and both retire all other links.
-- `free_count` is the number of free slots, and each of them can be handed out again, just once.
-- `Board.moved` slides the right tile.
-- The two searches above give the answers that they gave before the heap was tuned.
-- The demo's solutions are shortest, against a breadth-first search and three of Korf's published boards.
+**Where the proofs stop.**
+- They're about a heap that's only given its own links. Another heap's link may be taken for one of
+  them, and can then overwrite or free a board.
+- They rely on the compiler to stop you from copying a link, forging one, using one after `drop`, or
+  exchanging two sweeps' markers. test/misuse.sh tests that it does.
+- What `sweep_with` keeps is proved for a closure that calls `keep` on any of the live links, in any
+  order and any number of times. It's up to you to keep every link that you'll use again.
 
-Every call that uses a link checks that it's live.
+**Checked at run time.** Every call that reads, duplicates, moves, drops or keeps a link checks that
+it's live, and panics if it isn't. A heap that runs out of addresses panics too.
+
+**Only tested.**
+- `Board.solved` has the tiles in order, boards with the same tiles are equal, and a board prints as
+  four rows.
+- The counters' totals over a run. Generated runs are compared, after each step, with a model that
+  keeps lists of tiles and always copies.
+- The two searches above give the answers that they gave before the heap was tuned.
+- The demo's solutions are shortest, against a breadth-first search and three of Korf's published
+  boards, and it refuses a board that can't be solved.
