@@ -78,6 +78,11 @@ pub unique type BoardHeap {
       @is_live(other) == (old self).is_live(other) and @slot(other) == (old self).slot(other)
     }
   }
+  // Only a sweep uses up addresses, and just one for each slot.
+  claim every pub method {
+    @first_address
+      == old @first_address + if @sweep_count == old @sweep_count { 0 } else { @boards.size }
+  }
   // A retired link never comes back.
   claim every pub method {
     every other: Link {
@@ -88,6 +93,9 @@ pub unique type BoardHeap {
 // Makes an empty heap. This is the only call that allocates memory.
 pub fn BoardHeap.new(capacity: Capacity) -> BoardHeap {
   claim result.is_sound() and result.capacity() == capacity and result.free_count == capacity
+
+  // It has all of its addresses ahead of it.
+  claim result.first_address == 0
 
   BoardHeap {
     boards: List.filled(capacity, Board.solved()),
