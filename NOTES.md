@@ -1,9 +1,10 @@
 # Notes
 
 ## Open questions
-- Does a program ever need several heaps at once? SPEC.md speaks of one, so a link doesn't say which
-  heap made it, and giving it to another heap isn't reliably caught. The rules below are for a heap
-  that's only given its own links.
+- Should a heap refuse another heap's links? SPEC.md speaks of one heap, so a link doesn't say which
+  made it. A program that keeps two heaps, or replaces its only one, can mix them up and get wrong
+  boards with no warning. REVIEWS.md has the cases, and two cures with their costs. The rules below
+  are for a heap that's only given its own links.
 
 ## Rules that must always hold
 1. If my link is marked unique, nobody else has a live link to my board.
