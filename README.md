@@ -41,7 +41,10 @@ again. It counts `moves_in_place`, `moves_copied` and `sweep_count`.
 
 **Used-up links.** The compiler won't let you copy a link, forge one, or use one after `drop`. A link
 that you leave out of a sweep is retired: `is_live(link)` is false from then on, and using it panics.
-Use a link only with the heap that made it, since another heap may take it for one of its own.
+
+**Use a link only with the heap that made it,** and with that heap's marker. Another heap may take it for
+one of its own, even in `is_live`, and overwrite or free the wrong board with no warning. So if you
+replace a heap with a new one, throw away all the old links, and don't `drop` them in the new heap.
 
 ## The demo
 demo/ finds a shortest solution by IDA*. Give it sixteen tiles, or none for this sample, which takes
@@ -86,8 +89,8 @@ moves, drops, loses and sweeps links in any order. After every step:
 - A link that a sweep left out is never live again.
 - If the step was a sweep, every slot that no kept link reaches is free.
 
-None of those steps panics, until a counter or the heap's addresses run out, at about 2^63. Each sweep
-uses up as many addresses as the heap has slots.
+None of those steps panics until one of the counters, or the number of sweeps times the capacity,
+reaches about 2^63.
 
 **Proved of each call that doesn't panic.**
 - `Board.of` accepts just the lists that have 0 to 15 once each, and its board has those tiles.
@@ -102,15 +105,14 @@ uses up as many addresses as the heap has slots.
 - `add`, `move`, `drop` and `sweep` don't allocate memory.
 
 **Where the proofs stop.**
-- They're about a heap that's only given its own links. Another heap's link may be taken for one of
-  them, and can then overwrite or free a board.
+- They're about a heap that's only given its own links. Nothing makes sure of that for you.
 - They rely on the compiler to stop you from copying a link, forging one, using one after `drop`, or
   exchanging two sweeps' markers. test/misuse.sh tests that it does.
 - What `sweep_with` keeps is proved for a closure that calls `keep` on any of the live links, in any
   order and any number of times. It's up to you to keep every link that you'll use again.
 
-**Checked at run time.** Every call that reads, duplicates, moves, drops or keeps a link checks that
-it's live, and panics if it isn't. A heap that runs out of addresses panics too.
+**Checked at run time.** A heap panics if you read, duplicate, move, drop or keep a link that it has
+retired. It also panics at those limits near 2^63.
 
 **Only tested.**
 - `Board.solved` has the tiles in order, boards with the same tiles are equal, and a board prints as
