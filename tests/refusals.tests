@@ -1,0 +1,35 @@
+// Helpers for tests in which a heap is given a link that it should refuse.
+import puzzleheap { BoardHeap, Link, Refusal }
+import runtime
+import sim
+import tasks
+
+// Whether the calls panic at a `require`, which is how a heap refuses a link that isn't live.
+pub fn is_refused(calls: concurrent fn() fails Refusal) -> Bool {
+  sim.allow_panics(1)
+  tasks.isolated(() => calls()) catch tasks.StopReport(_) {
+    return runtime.last_stop() is some(stop) and stop.kind == "Requires"
+  }
+
+  false
+}
+
+pub type Use = read_board | duplicate | move | drop | keep | sweep
+
+// The list is the heap's own links, which a sweep keeps as well.
+pub fn use_link(use: Use, edit heap: BoardHeap, take link: Link, take own: List<Link> = []) {
+  match use {
+    :read_board => _ = heap.board(link)
+    :duplicate => _ = heap.duplicate(edit link)
+    :move => heap.move(edit link, :up) catch _ {}
+    :drop => heap.drop(link)
+    :keep => heap.sweep_with((edit marker) => {
+      for edit other in own { marker.keep(edit other) }
+      marker.keep(edit link)
+    })
+    :sweep => {
+      own.push(link)
+      heap.sweep(edit own)
+    }
+  }
+}
