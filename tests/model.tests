@@ -1,7 +1,9 @@
 // Runs the heap beside a plain model in which every move copies, and compares them after each step.
+import clock { FakeRandom }
 import puzzleheap { BoardHeap, Capacity, Direction, Link }
 import random
 import ../puzzle/plain
+import ./refusals { Use, is_refused, use_link }
 
 // A step's u8 picks one of the holders.
 type Step =
@@ -180,4 +182,72 @@ test "the heap agrees with the model through a wide search" {
   }
 
   expect world.heap.sweep_count > 0
+}
+
+const heap_count = 3
+
+type HeapIndex = Int where 0 <= it < heap_count
+type Event = step(HeapIndex, Step) | replace(HeapIndex, SmallCapacity)
+
+// Several heaps, each beside its own model. The orphans are the links of heaps that were replaced.
+type Worlds { all: List<World>, orphans: List<Link> = [] }
+
+// Each heap starts with a board, so that even a short run has links to mix up.
+fn world_with_a_board(capacity: SmallCapacity) -> World {
+  var world = World.new(capacity)
+  world.take_step(:add(0))
+  world
+}
+
+fn Worlds.after(capacities: [SmallCapacity; heap_count], events: [Event]) -> Worlds {
+  var worlds = Worlds { all: capacities.map(capacity => world_with_a_board(capacity)) }
+  for event in events {
+    match event {
+      :step(at, step) => worlds.all[at].take_step(step)
+      :replace(at, capacity) => worlds.replace_heap(at, capacity)
+    }
+
+    worlds.compare()
+  }
+
+  worlds
+}
+
+fn Worlds.replace_heap(edit self, at: Int, capacity: SmallCapacity) {
+  World { links, retired, .. } = replace(edit @all[at], world_with_a_board(capacity))
+  @orphans.append(links)
+  @orphans.append(retired)
+}
+
+fn Worlds.compare(self) {
+  for at, world in @all {
+    world.compare()
+    expect not @orphans.any(link => world.heap.is_live(link))
+    for other_at, other in @all {
+      expect other.links.all(link => world.heap.is_live(link) == (other_at == at))
+      expect not other.retired.any(link => world.heap.is_live(link))
+    }
+  }
+}
+
+test "a link is live only in the heap that made it, and every call of another refuses it" (
+  seed: u64,
+  capacities: [SmallCapacity; heap_count],
+  events: List<Event>,
+  pick: u8,
+  use: Use,
+) {
+  // Left to itself, a generated test answers Random with numbers that are mostly small, or equal.
+  with Random = FakeRandom { seed } {
+    expect is_refused(() => {
+      var worlds = Worlds.after(capacities, events)
+
+      // The first heap is given one of the links that it didn't make.
+      for at in 1..heap_count { worlds.replace_heap(at, 1) }
+      if worlds.orphans.is_empty() { worlds.replace_heap(1, 1) }  // No other had any room.
+      link = worlds.orphans.remove(Int(pick) % worlds.orphans.size)
+      var first = worlds.all.remove(0)
+      use_link(use, edit first.heap, link, take first.links)
+    })
+  }
 }
