@@ -4,7 +4,14 @@ is one 64-bit integer, and one of its bits says whether it's unique or shared. A
 unique link overwrites the board, since nobody else can see it. Only a move through a shared link
 makes a copy.
 
-Add it to a program with `stet add PATH/TO/THIS/FOLDER local/puzzleheap`, and then:
+Add it to a program with `stet add PATH/TO/THIS/FOLDER local/puzzleheap`. Each new heap draws a random
+number, so in your package.stet, put this indented line right below `package local/puzzleheap …`:
+
+```text
+  may use Random
+```
+
+Then this runs:
 
 ```stet
 import local/puzzleheap { Board, BoardHeap }
@@ -42,9 +49,39 @@ again. It counts `moves_in_place`, `moves_copied` and `sweep_count`.
 **Used-up links.** The compiler won't let you copy a link, forge one, or use one after `drop`. A link
 that you leave out of a sweep is retired: `is_live(link)` is false from then on, and using it panics.
 
-**Use a link only with the heap that made it,** and with that heap's marker. Another heap may take it for
-one of its own, even in `is_live`, and overwrite or free the wrong board with no warning. So if you
-replace a heap with a new one, throw away all the old links, and don't `drop` them in the new heap.
+## Several heaps
+You can have any number of heaps, at once or one after another. **A link is live only in the heap that
+made it.** Any other heap treats it as retired: `is_live` is false, and reading, duplicating, moving or
+dropping it panics, as does passing it to `sweep` or to that heap's marker.
+
+**The odds.** That refusal rests on chance, since each heap starts its links' addresses at one of 2^62
+places, at random. A wrong link gets through at most `capacity` times in 2^62, or twice that at a
+marker, where `capacity` is that of the heap that it's given to. At the largest capacity that's less
+than **one time in 500 million**, however often either heap has been swept. The odds are for each use,
+so they add up if you keep trying wrong links with `is_live`. One that does get through is taken for
+the heap's own. Chance has no part in how a heap treats its own links.
+
+**In your tests,** a fake `Random` that gives two heaps equal or close numbers lets them take each
+other's links. A test with generated inputs gets such numbers by default. If it relies on the refusal,
+run it `with Random = clock.FakeRandom.new()`, and use that one provider for all of its heaps.
+
+**Parallel work.** A parallel job can't use `Random`, so make the heaps first, and lend one to each job:
+
+```stet
+import local/puzzleheap { Board, BoardHeap }
+import parallel
+
+fn search(edit heap: BoardHeap, move_count: Int) {
+  var link = heap.add(Board.solved())
+  for _ in 0..move_count { heap.move(edit link, :up) }
+}
+
+fn main() {
+  var heaps = List.filled_by(4, _ => BoardHeap.new(100))
+  parallel.each_index(heaps.size, job => search(edit heaps[job], job))
+  Console.print("{heaps.map(heap => heap.moves_in_place)}")
+}
+```
 
 ## The demo
 demo/ finds a shortest solution by IDA*. Give it sixteen tiles, or none for this sample, which takes
@@ -89,8 +126,8 @@ moves, drops, loses and sweeps links in any order. After every step:
 - A link that a sweep left out is never live again.
 - If the step was a sweep, every slot that no kept link reaches is free.
 
-None of those steps panics until one of the counters, or the number of sweeps times the capacity,
-reaches about 2^63.
+None of those steps panics until the number of sweeps times the capacity reaches about 2^62, or one of
+the counters about 2^63.
 
 **Proved of each call that doesn't panic.**
 - `Board.of` accepts just the lists that have 0 to 15 once each, and its board has those tiles.
@@ -105,20 +142,23 @@ reaches about 2^63.
 - `add`, `move`, `drop` and `sweep` don't allocate memory.
 
 **Where the proofs stop.**
-- They're about a heap that's only given its own links. Nothing makes sure of that for you.
+- They're about a heap that's only given its own links. That it refuses others is only tested.
 - They rely on the compiler to stop you from copying a link, forging one, using one after `drop`, or
   exchanging two sweeps' markers. test/misuse.sh tests that it does.
 - What `sweep_with` keeps is proved for a closure that calls `keep` on any of the live links, in any
   order and any number of times. It's up to you to keep every link that you'll use again.
 
 **Checked at run time.** A heap panics if you read, duplicate, move, drop or keep a link that it has
-retired. It also panics at those limits near 2^63.
+retired or, within the odds above, that it didn't make. It also panics if it runs out of addresses, or
+a counter overflows.
 
 **Only tested.**
 - `Board.solved` has the tiles in order, boards with the same tiles are equal, and a board prints as
   four rows.
 - The counters' totals over a run. Generated runs are compared, after each step, with a model that
   keeps lists of tiles and always copies.
+- Each call refuses another heap's link. Generated runs use, sweep and replace three heaps, and try
+  every link in every heap after each step.
 - The two searches above give the answers that they gave before the heap was tuned.
 - The demo's solutions are shortest, against a breadth-first search and three of Korf's published
   boards, and it refuses a board that can't be solved.

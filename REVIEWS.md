@@ -4,6 +4,8 @@
 No bug was found in a heap that's only given its own links.
 
 ### For the owner to decide: another heap's link gives wrong boards, with no warning
+This has since been settled, and fixed by the first cure below.
+
 README.md tells callers not to do this, but little stops them, and it breaks all three of SPEC.md's
 rules. Each of these compiles and ends without a panic. A safe heap would refuse the link.
 

@@ -46,14 +46,19 @@ fn Link.address(self) -> Int { Int(@bits >> 1) }
 // This leaves room for the address of any slot.
 type FirstAddress = Int where 0 <= it <= Int.max_value() - (1 << 32)
 
+// A heap starts at one of this many addresses, at random, so that another heap's links almost never
+// fall among its own. A marker accepts the most addresses, up to 2^33, which makes the odds 1 in
+// 2^29 at worst. The other half of the addresses are left for sweeps.
+const start_count = 1 << 62
+
 // The type is unique, because a link would be live in both copies of a heap.
 pub unique type BoardHeap {
   boards: List<Board>,
 
   // A board's address is this plus its slot. Each sweep moves on to addresses that have never been
   // used, so a link that it wasn't shown can't be mistaken for a live one. That uses up one address
-  // for each slot swept, so the 2^63 of them last for a billion sweeps of the largest heap.
-  first_address: FirstAddress = 0,
+  // for each slot swept, so 2^62 of them last for a billion sweeps of the largest heap.
+  first_address: FirstAddress,
 
   free_slots: FreeSlots,
   pub readonly free_count: Size,
@@ -90,15 +95,17 @@ pub unique type BoardHeap {
     }
   }
 
-// Makes an empty heap. This is the only call that allocates memory.
-pub fn BoardHeap.new(capacity: Capacity) -> BoardHeap {
+// Makes an empty heap. This is the only call that allocates memory or uses Random, so make the
+// heaps for parallel jobs before the jobs begin.
+pub fn BoardHeap.new(capacity: Capacity) -> BoardHeap uses Random {
   claim result.is_sound() and result.capacity() == capacity and result.free_count == capacity
 
-  // It has all of its addresses ahead of it.
-  claim result.first_address == 0
+  // It has at least half of the addresses ahead of it.
+  claim result.first_address < 1 << 62
 
   BoardHeap {
     boards: List.filled(capacity, Board.solved()),
+    first_address: Random.below(start_count),
     free_slots: FreeSlots.new(capacity),
     free_count: capacity,
   }
@@ -106,8 +113,8 @@ pub fn BoardHeap.new(capacity: Capacity) -> BoardHeap {
 
 pub fn BoardHeap.capacity(self) -> Size { @boards.size }
 
-// Whether every sweep since the link was made has kept it. Using a link that isn't live is a bug
-// in the caller, and panics.
+// Whether this heap made the link, and every sweep since has kept it. Using a link that isn't live
+// is a bug in the caller, and panics. Another heap's link passes less than one time in a billion.
 pub fn BoardHeap.is_live(self, link: Link) -> Bool {
   @boards.get(link.address() - @first_address) is not none
 }
@@ -349,7 +356,8 @@ internal spec fn BoardHeap.holds(self, link: Link) -> Bool {
 }
 
 // free_count is the number of free slots, and each of them can be handed out just once. This can't
-// be a claim on the type, since dropping another heap's link may free a slot twice.
+// be a claim on the type, since another heap's link that gets through by chance may free a slot
+// twice.
 internal spec fn BoardHeap.is_sound(self) -> Bool {
   @free_count == @free_slots.count() and @free_slots.holds_each_once()
 }

@@ -173,10 +173,24 @@ test "a heap that runs out of addresses panics, and doesn't use old ones again" 
 
 fn drop_in_another_heap() {
   var maker = BoardHeap.new(1), empty = BoardHeap.new(1)
+  empty.first_address = maker.first_address
   empty.drop(maker.add(solved))
 }
 
-test "an empty heap won't free a slot for another heap's link" {
+test "an empty heap won't free a slot for another heap's link that gets through by chance" {
   sim.allow_panics(1)
   expect tasks.isolated(() => drop_in_another_heap()) fails tasks.StopReport { .. }
+}
+
+test "heaps accept their own links wherever they start, even if that's the same place" {
+  start = each(0, start_count - 1)
+  for _ in 0..2 { Random.below.answer_next(start) }
+  var heaps = List.filled_by(2, _ => BoardHeap.new(2))
+  for edit heap in heaps {
+    var links: List<Link> = [heap.add(solved)]
+    links.push(heap.duplicate(edit links[0]))
+    heap.sweep(edit links)
+    heap.move(edit links[1], :up)
+    expect heap.board(links[0]) == solved and heap.board(links[1]) == after([:up])
+  }
 }
