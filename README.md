@@ -140,17 +140,23 @@ the counters about 2^63.
 - `drop` frees a unique link's slot and no other, and changes no board.
 - `sweep` leaves the bit of each link that it keeps as it was. Only a sweep changes which links are live.
 - `add`, `move`, `drop` and `sweep` don't allocate memory.
+- `BoardHeap.new` starts each heap at a number of its own from `Random.below(2^62)`. For any link and any
+  number of sweeps, at most `capacity` of those starts make `is_live` true.
 
 **Where the proofs stop.**
-- They're about a heap that's only given its own links. That it refuses others is only tested.
+- A run is of a heap that's only given its own links. It's proved for every start, so no draw can make a
+  heap refuse one of them.
+- That a heap refuses another's link isn't proved, since it's only very likely. The odds are worked out
+  by hand, from the proved count of starts and the marker's check below. They assume that `Random`'s
+  numbers are uniform and independent.
 - They rely on the compiler to stop you from copying a link, forging one, using one after `drop`, or
   exchanging two sweeps' markers. test/misuse.sh tests that it does.
 - What `sweep_with` keeps is proved for a closure that calls `keep` on any of the live links, in any
   order and any number of times. It's up to you to keep every link that you'll use again.
 
 **Checked at run time.** A heap panics if you read, duplicate, move, drop or keep a link that it has
-retired or, within the odds above, that it didn't make. It also panics if it runs out of addresses, or
-a counter overflows.
+retired or, within the odds above, that it didn't make. A marker accepts just the addresses that are live
+before its sweep or after it. A heap also panics if it runs out of addresses, or a counter overflows.
 
 **Only tested.**
 - `Board.solved` has the tiles in order, boards with the same tiles are equal, and a board prints as

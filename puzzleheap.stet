@@ -88,6 +88,8 @@ pub unique type BoardHeap {
     @first_address
       == old @first_address + if @sweep_count == old @sweep_count { 0 } else { @boards.size }
   }
+  // So its addresses follow from where it started and how often it has been swept.
+  claim every pub method { @start() == (old self).start() }
   // A retired link never comes back.
   claim every pub method {
     every other: Link {
@@ -103,6 +105,9 @@ pub fn BoardHeap.new(capacity: Capacity) -> BoardHeap uses Random {
   // It has at least half of the addresses ahead of it.
   claim result.first_address < 1 << 62
 
+  // It starts at a number that it draws for itself, out of 2^62.
+  claim any Random.below(count) returned drawn { count == 1 << 62 and result.start() == drawn }
+
   BoardHeap {
     boards: List.filled(capacity, Board.solved()),
     first_address: Random.below(start_count),
@@ -116,6 +121,11 @@ pub fn BoardHeap.capacity(self) -> Size { @boards.size }
 // Whether this heap made the link, and every sweep since has kept it. Using a link that isn't live
 // is a bug in the caller, and panics. Another heap's link passes less than one time in a billion.
 pub fn BoardHeap.is_live(self, link: Link) -> Bool {
+  // Given a link and a number of sweeps, only one start for each slot makes the link live.
+  spec highest_start = link.address() - @sweep_count * @capacity()
+
+  claim result == (highest_start - @capacity() < @start() <= highest_start)
+
   @boards.get(link.address() - @first_address) is not none
 }
 
@@ -341,6 +351,9 @@ fn BoardHeap.slot_of(self, link: Link) -> Int {
 
   link.address() - @first_address
 }
+
+// The first address that the heap had when it was new.
+spec fn BoardHeap.start(self) -> Int { @first_address - @sweep_count * @boards.size }
 
 internal spec fn BoardHeap.slot(self, link: Link) -> Int { link.address() - @first_address }
 

@@ -97,3 +97,16 @@ test "each parallel job can have a heap of its own" {
   parallel.each_index(4, job => { ends[job] = fork_and_sweep(edit heaps[job]) })
   expect ends.all(end => end == solved) and heaps.all(heap => heap.free_count == 3)
 }
+
+// README.md's odds count these draws.
+test "a wrong link gets through for just one draw for each slot, or two at a marker" {
+  (use, gap) = (each(Use.all), each(-1..=8))
+  Random.below.answer_next(1000 + gap)
+  Random.below.answer_next(1000)
+  gets_through = 0 <= gap < if use == :keep { 8 } else { 4 }
+  expect gets_through != is_refused(() => {
+    var a = BoardHeap.new(1), b = BoardHeap.new(4)
+    _ = b.add(solved)
+    use_link(use, edit b, a.add(solved))
+  })
+}
