@@ -165,6 +165,7 @@ before its sweep or after it. A heap also panics if it runs out of addresses, or
   keeps lists of tiles and always copies.
 - Each call refuses another heap's link. Generated runs use, sweep and replace three heaps, and try
   every link in every heap after each step.
+- This page's examples run in a new project, with the grant that it shows.
 - The two searches above give the answers that they gave before the heap was tuned.
 - The demo's solutions are shortest, against a breadth-first search and three of Korf's published
   boards, and it refuses a board that can't be solved.
