@@ -149,7 +149,7 @@ the counters about 2^63.
 - That a heap refuses another's link isn't proved, since it's only very likely. The odds are worked out
   by hand, from the proved count of starts and the marker's check below. They assume that `Random`'s
   numbers are uniform and independent.
-- They rely on the compiler to stop you from copying a link, forging one, using one after `drop`, or
+- The proofs rely on the compiler to stop you from copying a link, forging one, using one after `drop`, or
   exchanging two sweeps' markers. test/misuse.sh tests that it does.
 - What `sweep_with` keeps is proved for a closure that calls `keep` on any of the live links, in any
   order and any number of times. It's up to you to keep every link that you'll use again.
@@ -163,8 +163,8 @@ before its sweep or after it. A heap also panics if it runs out of addresses, or
   four rows.
 - The counters' totals over a run. Generated runs are compared, after each step, with a model that
   keeps lists of tiles and always copies.
-- Each call refuses another heap's link. Generated runs use, sweep and replace three heaps, and try
-  every link in every heap after each step.
+- Each call refuses another heap's link. Generated runs use, sweep and replace three heaps, and ask
+  every heap about every link after each step.
 - This page's examples run in a new project, with the grant that it shows.
 - The two searches above give the answers that they gave before the heap was tuned.
 - The demo's solutions are shortest, against a breadth-first search and three of Korf's published
