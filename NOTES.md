@@ -1,9 +1,10 @@
 # Notes
 
 ## Open questions
-- Are the odds meant for each use of a wrong link? They're taken that way. A program that keeps trying
-  another heap's link, as by asking `is_live` after every sweep, has a new chance each time. A link's 63
-  bits can't rule that out while each heap may use 2^62 addresses.
+- May the boards of other shapes be a second type? They are, as `ShapedBoard`. One type for every shape
+  couldn't stay a plain 8 bytes, so today's programs that keep boards in a list or a set would take more
+  memory. The price is that a `Board` has to be converted, by `ShapedBoard.from_board`, before it's
+  compared with a `ShapedBoard` or added to a heap that was made for a shape.
 
 ## Rules that must always hold
 1. If my link is marked unique, nobody else has a live link to my board.
@@ -16,9 +17,15 @@
 7. No heap reads, changes, frees or keeps a board through a link that it didn't make.
 8. A heap never refuses one of its own live links. If I give each heap only its own links, I get the
    same boards, refusals and counts on every run.
+9. A board keeps its shape, and each of its tiles once. A move exchanges the blank with its neighbor in
+   that shape, and never wraps round an edge.
+10. A heap holds only boards of its own shape, and nothing done through one link shows or changes any
+    part of another board.
+
+Each rule holds for every shape.
 
 Only the refusal of another heap's link may rest on chance. It has to miss less than one time in 100
-million, at any capacity.
+million, at any capacity, for each use of a wrong link.
 
 ## Other rules
 - A sweep leaves each link's bit as it was, so the last link to a shared board stays shared until
@@ -29,5 +36,8 @@ million, at any capacity.
   2^62 and 2^63, and just where differs from run to run.
 - A sweep's closure can sweep another heap, but one that exchanges the two markers doesn't compile.
 - A move that's off the board is refused as `:off_board`, even if the heap is also full.
-- `Board.of` accepts boards that can't be solved. The demo exits with 1 for those, and with 2 for
-  arguments that aren't a board.
+- `Board.of` and `ShapedBoard.of` accept boards that can't be solved. The demo prints such a board, and
+  exits with 1. It exits with 2 for a bad shape, or for tiles that are missing or aren't a board of that
+  shape.
+- The demo takes its first argument for a shape if it has an `x` in it. A shape is digits, a small `x` and
+  digits. `4x4` needs its tiles like any other shape, and doesn't stand for the sample.
