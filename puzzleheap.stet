@@ -7,11 +7,14 @@ pub module
 
 import ./heap/free_slots { FreeSlots, SlotSet }
 import ./puzzle/board
+import ./puzzle/shape as shapes
 
 pub type Board = board.Board
 pub type Cell = board.Cell
 pub type Tile = board.Tile
 pub type Direction = board.Direction
+pub type Shape = shapes.Shape
+pub type Side = shapes.Side
 
 // How many boards a heap has room for. Slots are numbered by a u32.
 pub type Capacity = Int where 0 <= it <= 1 << 32

@@ -2,23 +2,36 @@
 // row by row, and every move copies it.
 import random
 import ./board { Board, Direction }
+import ./shape { Shape }
 
-pub fn shuffled(seed: u64) -> List<Int> {
-  var tiles = List.filled_by(16, cell => cell), rng = random.new(seed)
+const four_by_four = Shape.four_by_four()
+
+pub fn shape_of(rows: Int, columns: Int) -> Shape {
+  Shape.of(rows, columns) else panic("the sides are 2 to 16")
+}
+
+pub fn shuffled(seed: u64, shape: Shape = four_by_four) -> List<Int> {
+  var tiles = List.filled_by(shape.cell_count(), cell => cell), rng = random.new(seed)
   rng.shuffle(edit tiles)
   tiles
 }
 
-pub fn moved(tiles: [Int], direction: Direction) -> List<Int>? {
-  blank = tiles.find(0) else panic("every board has a blank")
-  target = match direction {
-    :up if blank >= 4 => blank - 4
-    :down if blank < 12 => blank + 4
-    :left if blank % 4 != 0 => blank - 1
-    :right if blank % 4 != 3 => blank + 1
-    else => return none
+pub fn neighbor(cell: Int, direction: Direction, shape: Shape) -> Int? {
+  var row = cell / shape.columns(), column = cell % shape.columns()
+  match direction {
+    :up => row -= 1
+    :down => row += 1
+    :left => column -= 1
+    :right => column += 1
   }
 
+  if not (0 <= row < shape.rows() and 0 <= column < shape.columns()) { return none }
+  row * shape.columns() + column
+}
+
+pub fn moved(tiles: [Int], direction: Direction, shape: Shape = four_by_four) -> List<Int>? {
+  blank = tiles.find(0) else panic("every board has a blank")
+  target = try neighbor(blank, direction, shape)
   var after = copy tiles
   after.swap(blank, target)
   after
