@@ -8,6 +8,7 @@ pub module
 import ./heap/free_slots { FreeSlots, SlotSet }
 import ./puzzle/board
 import ./puzzle/shape as shapes
+import ./puzzle/shaped_board
 
 pub type Board = board.Board
 pub type Cell = board.Cell
@@ -15,6 +16,7 @@ pub type Tile = board.Tile
 pub type Direction = board.Direction
 pub type Shape = shapes.Shape
 pub type Side = shapes.Side
+pub type ShapedBoard = shaped_board.ShapedBoard
 
 // How many boards a heap has room for. Slots are numbered by a u32.
 pub type Capacity = Int where 0 <= it <= 1 << 32

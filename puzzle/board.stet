@@ -1,4 +1,5 @@
 // A board of the fifteen puzzle, as a plain value.
+import ./shape { Shape }
 
 const side = 4
 const cell_count = side * side
@@ -92,6 +93,8 @@ pub fn Board.of(tiles: [Int]) -> Board? {
   proof rotating(bits, blank)
   Board { bits: bits.rotate_right(4 * blank) | u64(blank) }
 }
+
+pub fn Board.shape(self) -> Shape { Shape.four_by_four() }
 
 pub fn Board.tile(self, cell: Cell) -> Tile {
   spec place = (cell - Int(@bits & 15)) & 15

@@ -3,11 +3,16 @@
 import random
 import ./board { Board, Direction }
 import ./shape { Shape }
+import ./shaped_board { ShapedBoard }
 
 const four_by_four = Shape.four_by_four()
 
 pub fn shape_of(rows: Int, columns: Int) -> Shape {
   Shape.of(rows, columns) else panic("the sides are 2 to 16")
+}
+
+pub fn solved(shape: Shape) -> List<Int> {
+  List.filled_by(shape.cell_count(), cell => (cell + 1) % shape.cell_count())
 }
 
 pub fn shuffled(seed: u64, shape: Shape = four_by_four) -> List<Int> {
@@ -40,3 +45,11 @@ pub fn moved(tiles: [Int], direction: Direction, shape: Shape = four_by_four) ->
 pub fn tiles_of(board: Board) -> List<Int> { List.filled_by(16, cell => Int(board.tile(cell))) }
 
 pub fn board_of(tiles: [Int]) -> Board { Board.of(tiles) else panic("the tiles are 0 to 15") }
+
+pub fn shaped_tiles_of(board: ShapedBoard) -> List<Int> {
+  List.filled_by(board.shape().cell_count(), cell => Int(board.tile(cell)))
+}
+
+pub fn shaped_board_of(shape: Shape, tiles: [Int]) -> ShapedBoard {
+  ShapedBoard.of(shape, tiles) else panic("the tiles are those of the shape")
+}
