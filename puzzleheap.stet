@@ -6,6 +6,8 @@
 pub module
 
 import ./heap/free_slots { FreeSlots, SlotSet }
+import ./heap/packed_storage
+import ./heap/storage as storages
 import ./puzzle/board
 import ./puzzle/shape as shapes
 import ./puzzle/shaped_board
@@ -17,6 +19,13 @@ pub type Direction = board.Direction
 pub type Shape = shapes.Shape
 pub type Side = shapes.Side
 pub type ShapedBoard = shaped_board.ShapedBoard
+
+// A heap of 4x4 Boards.
+pub type BoardHeap = HeapOf<PackedStorage>
+
+// Only code that's generic in the kind of heap has to name these.
+pub trait Storage = storages.Storage
+pub type PackedStorage = packed_storage.PackedStorage
 
 // How many boards a heap has room for. Slots are numbered by a u32.
 pub type Capacity = Int where 0 <= it <= 1 << 32
@@ -57,8 +66,8 @@ type FirstAddress = Int where 0 <= it <= Int.max_value() - (1 << 32)
 const start_count = 1 << 62
 
 // The type is unique, because a link would be live in both copies of a heap.
-pub unique type BoardHeap {
-  boards: List<Board>,
+pub unique type HeapOf<S: Storage> {
+  storage: S,
 
   // A board's address is this plus its slot. Each sweep moves on to addresses that have never been
   // used, so a link that it wasn't shown can't be mistaken for a live one. That uses up one address
@@ -75,8 +84,8 @@ pub unique type BoardHeap {
   pub readonly moves_copied: Int = 0,
 
   pub readonly sweep_count: Int = 0,
-} where free_count <= boards.size <= 1 << 32
-  claim @free_slots.capacity() == @boards.size
+} where free_count <= storage.size() <= 1 << 32
+  claim @free_slots.capacity() == @capacity()
   claim every pub method { @capacity() == (old self).capacity() }
   // drop has its own claim, since it relies on being given one of this heap's links.
   claim every pub method except [drop] {
@@ -91,7 +100,7 @@ pub unique type BoardHeap {
   // Only a sweep uses up addresses, and just one for each slot.
   claim every pub method {
     @first_address
-      == old @first_address + if @sweep_count == old @sweep_count { 0 } else { @boards.size }
+      == old @first_address + if @sweep_count == old @sweep_count { 0 } else { @capacity() }
   }
   // So its addresses follow from where it started and how often it has been swept.
   claim every pub method { @start() == (old self).start() }
@@ -104,7 +113,7 @@ pub unique type BoardHeap {
 
 // Makes an empty heap. This is the only call that allocates memory or uses Random, so make the
 // heaps for parallel jobs before the jobs begin.
-pub fn BoardHeap.new(capacity: Capacity) -> BoardHeap uses Random {
+pub fn HeapOf.new(capacity: Capacity) -> BoardHeap uses Random {
   claim result.is_sound() and result.capacity() == capacity and result.free_count == capacity
 
   // It has at least half of the addresses ahead of it.
@@ -114,28 +123,28 @@ pub fn BoardHeap.new(capacity: Capacity) -> BoardHeap uses Random {
   claim any Random.below(count) returned drawn { count == 1 << 62 and result.start() == drawn }
 
   BoardHeap {
-    boards: List.filled(capacity, Board.solved()),
+    storage: packed_storage.new(capacity),
     first_address: Random.below(start_count),
     free_slots: FreeSlots.new(capacity),
     free_count: capacity,
   }
 }
 
-pub fn BoardHeap.capacity(self) -> Size { @boards.size }
+pub fn HeapOf.capacity(self) -> Size { @storage.size() }
 
 // Whether this heap made the link, and every sweep since has kept it. Using a link that isn't live
 // is a bug in the caller, and panics. Another heap's link passes less than one time in a billion.
-pub fn BoardHeap.is_live(self, link: Link) -> Bool {
+pub fn HeapOf.is_live(self, link: Link) -> Bool {
   // Given a link and a number of sweeps, only one start for each slot makes the link live.
   spec highest_start = link.address() - @sweep_count * @capacity()
 
   claim result == (highest_start - @capacity() < @start() <= highest_start)
 
-  @boards.get(link.address() - @first_address) is not none
+  0 <= link.address() - @first_address < @capacity()
 }
 
 // Stores a board, and returns a unique link to it.
-pub inline fn BoardHeap.add(edit self, start: Board) -> Link fails Refusal {
+pub inline fn HeapOf.add(edit self, start: S.Board) -> Link fails Refusal {
   claim never allocates
   claim fails == (old @free_count == 0)
   claim never fails :off_board
@@ -146,29 +155,27 @@ pub inline fn BoardHeap.add(edit self, start: Board) -> Link fails Refusal {
   claim if fails { identical(self, old self) }
 
   // It never takes a slot that's in use.
-  claim every slot in 0..@boards.size {
-    if not (old self).is_free(slot) { @boards[slot] == old @boards[slot] }
+  claim every slot in 0..@capacity() {
+    if not (old self).is_free(slot) { @boards()[slot] == (old self).boards()[slot] }
   }
 
   // It takes just the link's slot, and frees none.
   claim if succeeds and (old self).is_sound() { @has_taken(@slot(result), old self) }
 
   if @free_count == 0 { fail :full }
-  @free_count -= 1
-  slot = @free_slots.pop()
-  @boards.prefetch(Int(slot) + write_ahead)
-  @boards[slot] = start
-  Link { bits: u64(@first_address + slot) << 1 }
+  slot = @take_slot()
+  @storage.put(slot, start)
+  @link_to(slot)
 }
 
-pub fn BoardHeap.board(self, link: Link) -> Board {
+pub fn HeapOf.board(self, link: Link) -> S.Board {
   claim @is_live(link)
 
-  @boards[@slot_of(link)]
+  @storage.board(@slot_of(link))
 }
 
 // Marks the link as shared, and returns a second shared link to the same board.
-pub fn BoardHeap.duplicate(self, edit link: Link) -> Link {
+pub fn HeapOf.duplicate(self, edit link: Link) -> Link {
   require @is_live(link), "the link isn't live"
 
   claim not link.is_unique() and not result.is_unique()
@@ -180,8 +187,8 @@ pub fn BoardHeap.duplicate(self, edit link: Link) -> Link {
 
 // Moves the blank, and leaves the link unique and leading to the board after the move. No other
 // link sees a change. It takes a free slot only if the link was shared.
-pub inline fn BoardHeap.move(edit self, edit link: Link, direction: Direction) fails Refusal {
-  spec after_move = (old self).board(old link).moved(direction)
+pub inline fn HeapOf.move(edit self, edit link: Link, direction: Direction) fails Refusal {
+  spec after_move = S.moved((old self).board(old link), direction)
 
   claim never allocates
   claim (old self).is_live(old link)
@@ -195,8 +202,8 @@ pub inline fn BoardHeap.move(edit self, edit link: Link, direction: Direction) f
   claim if fails { identical(self, old self) and identical(link, old link) }
 
   // The only board in use that can change is a unique link's own.
-  claim every slot in 0..@boards.size {
-    if not (old self).is_free(slot) and @boards[slot] != old @boards[slot] {
+  claim every slot in 0..@capacity() {
+    if not (old self).is_free(slot) and @boards()[slot] != (old self).boards()[slot] {
       (old link).is_unique() and (old link).address() == @first_address + slot
     }
   }
@@ -216,27 +223,30 @@ pub inline fn BoardHeap.move(edit self, edit link: Link, direction: Direction) f
   }
 
   slot = @slot_of(link)
-  @boards.prefetch(slot + read_ahead)
-  after = @boards[slot].moved(direction) else fail :off_board
+  @storage.prefetch(slot + read_ahead)
+  planned = @storage.plan_move(slot, direction) else fail :off_board
   if link.is_unique() {
-    @boards[slot] = after
+    @storage.make_move(slot, slot, planned)
     @moves_in_place += 1
   } else {
-    link = @add(after)
+    if @free_count == 0 { fail :full }
+    new_slot = @take_slot()
+    @storage.make_move(slot, new_slot, planned)
+    link = @link_to(new_slot)
     @moves_copied += 1
   }
 }
 
 // Uses up a link. If it's unique, its slot is free at once. A shared board waits for a sweep,
 // because one bit can't tell whether this was its last link.
-pub inline fn BoardHeap.drop(edit self, take link: Link) {
+pub inline fn HeapOf.drop(edit self, take link: Link) {
   claim never allocates
   claim (old self).is_live(link)
   claim @free_count == old @free_count + Int((old link).is_unique())
-  claim @boards == old @boards
+  claim @boards() == (old self).boards()
 
   // It frees a unique link's slot, and leaves every other slot as it was.
-  claim every slot in 0..@boards.size {
+  claim every slot in 0..@capacity() {
     @is_free(slot) == ((old self).is_free(slot) or (link.is_unique() and slot == @slot(link)))
   }
 
@@ -244,14 +254,14 @@ pub inline fn BoardHeap.drop(edit self, take link: Link) {
 
   slot = @slot_of(link)
   if link.is_unique() {
-    if @free_count == @boards.size { panic("the link is from another heap") }
+    if @free_count == @capacity() { panic("the link is from another heap") }
     @free_slots.push(u32(slot))
     @free_count += 1
   }
 }
 
 // Frees every board that these links don't reach. All other links stop being live.
-pub fn BoardHeap.sweep(edit self, edit live: [Link]) {
+pub fn HeapOf.sweep(edit self, edit live: [Link]) {
   require live.all(link => @is_live(link)), "a link isn't live"
 
   claim never allocates
@@ -264,7 +274,7 @@ pub fn BoardHeap.sweep(edit self, edit live: [Link]) {
   }
 
   // Every other slot is freed.
-  claim every slot in 0..@boards.size {
+  claim every slot in 0..@capacity() {
     @is_free(slot) or any link in live { @slot_of(link) == slot }
   }
 
@@ -278,11 +288,12 @@ pub fn BoardHeap.sweep(edit self, edit live: [Link]) {
       // The links that are done have their new addresses, and the rest are as they were.
       invariant every at, was in old live {
         live[at].is_unique() == was.is_unique()
-          and live[at].address() == was.address() + if at < done { old @boards.size } else { 0 }
+          and live[at].address()
+            == was.address() + if at < done { (old self).capacity() } else { 0 }
       }
 
       // Just their slots are kept.
-      invariant every slot in 0..old @boards.size {
+      invariant every slot in 0..(old self).capacity() {
         marker.has_kept(slot) == any at in 0..done { (old self).slot((old live)[at]) == slot }
       }
 
@@ -292,26 +303,23 @@ pub fn BoardHeap.sweep(edit self, edit live: [Link]) {
 }
 
 // The same as sweep, for links that aren't all in one list. The closure calls keep on each of them.
-pub fn BoardHeap.sweep_with(edit self, keep_live_links: fn(edit Marker)) {
-  claim @is_sound() and @boards == old @boards and @sweep_count == old @sweep_count + 1
+pub fn HeapOf.sweep_with(edit self, keep_live_links: fn(edit Marker)) {
+  claim @is_sound() and @boards() == (old self).boards() and @sweep_count == old @sweep_count + 1
 
   // A link is retired unless keep has changed it.
   claim every other: Link {
     if (old self).is_live(other) { @is_retired(other) }
   }
 
-  var marker = Marker {
-    boards: @boards,
-    first_address: @first_address,
-    kept: @free_slots.begin_sweep(),
-  }
-
+  empty = @free_slots.begin_sweep()
+  var marker = Marker { lender: @free_slots, first_address: @first_address, kept: empty }
   keep_live_links(edit marker)
+  kept = take marker.kept
 
   // No program that compiles gets here with another marker, but the prover doesn't know that.
-  if marker.kept.capacity != @boards.size { panic("the marker is from another heap") }
-  @free_count = @free_slots.end_sweep(take marker.kept)
-  @first_address += @boards.size
+  if kept.capacity != @storage.size() { panic("the marker is from another heap") }
+  @free_count = @free_slots.end_sweep(kept)
+  @first_address += @capacity()
   @sweep_count += 1
 }
 
@@ -319,76 +327,88 @@ pub fn BoardHeap.sweep_with(edit self, keep_live_links: fn(edit Marker)) {
 pub unique type Marker {
   // This borrow ties the marker to its sweep. Without it, a closure could exchange the markers of
   // two heaps, and each would free the boards that it was told to keep.
-  boards: [Board],
+  lender: read FreeSlots,
 
   first_address: FirstAddress,
   kept: SlotSet,
 }
-  claim @kept.capacity == @boards.size
 
 // Keeps a link and its board alive. Keeping a link twice in one sweep is the same as once.
 pub inline fn Marker.keep(edit self, edit link: Link) {
-  require 0 <= link.address() - @first_address < 2 * @boards.size, "the link isn't live"
+  require 0 <= link.address() - @first_address < 2 * @kept.capacity, "the link isn't live"
 
   spec offset = (old link).address() - old @first_address
-  spec was_kept = offset >= old @boards.size
+  spec was_kept = offset >= old @kept.capacity
 
-  claim @first_address == old @first_address and @boards.size == old @boards.size
+  claim @first_address == old @first_address and @kept.capacity == old @kept.capacity
   claim link.is_unique() == (old link).is_unique()
   claim if was_kept { identical(self, old self) and identical(link, old link) }
 
   // The link gets the address that its slot will have after the sweep, and just that slot is
   // marked.
   claim if not was_kept {
-    link.address() == @first_address + @boards.size + offset
-      and every at in 0..@boards.size { @has_kept(at) == (at == offset or (old self).has_kept(at)) }
+    link.address() == @first_address + @kept.capacity + offset and every at in 0..@kept.capacity {
+      @has_kept(at) == (at == offset or (old self).has_kept(at))
+    }
   }
 
-  capacity = @boards.size
+  capacity = @kept.capacity
   slot = link.address() - @first_address
   if slot >= capacity { return }  // It already has its new address.
   @kept.add(u32(slot))
   link.bits += u64(capacity) << 1
 }
 
-fn BoardHeap.slot_of(self, link: Link) -> Int {
+inline fn HeapOf.take_slot(edit self) -> u32 {
+  @free_count -= 1
+  slot = @free_slots.pop()
+  @storage.prefetch(Int(slot) + write_ahead)
+  slot
+}
+
+fn HeapOf.link_to(self, slot: u32) -> Link { Link { bits: u64(@first_address + slot) << 1 } }
+
+fn HeapOf.slot_of(self, link: Link) -> Int {
   require @is_live(link), "the link isn't live"
 
   link.address() - @first_address
 }
 
+// The board in each slot, whether or not it's free.
+spec fn HeapOf.boards(self) -> [S.Board] { @storage.boards() }
+
 // The first address that the heap had when it was new.
-spec fn BoardHeap.start(self) -> Int { @first_address - @sweep_count * @boards.size }
+spec fn HeapOf.start(self) -> Int { @first_address - @sweep_count * @capacity() }
 
-internal spec fn BoardHeap.slot(self, link: Link) -> Int { link.address() - @first_address }
+internal spec fn HeapOf.slot(self, link: Link) -> Int { link.address() - @first_address }
 
-internal spec fn BoardHeap.is_free(self, slot: Int) -> Bool { @free_slots.has(slot) }
+internal spec fn HeapOf.is_free(self, slot: Int) -> Bool { @free_slots.has(slot) }
 
-internal spec fn BoardHeap.is_retired(self, link: Link) -> Bool { link.address() < @first_address }
+internal spec fn HeapOf.is_retired(self, link: Link) -> Bool { link.address() < @first_address }
 
 internal spec fn Marker.has_kept(self, slot: Int) -> Bool { @kept.has(slot) }
 
 // The link is live, and its slot is in use.
-internal spec fn BoardHeap.holds(self, link: Link) -> Bool {
-  0 <= @slot(link) < @boards.size and not @is_free(@slot(link))
+internal spec fn HeapOf.holds(self, link: Link) -> Bool {
+  0 <= @slot(link) < @capacity() and not @is_free(@slot(link))
 }
 
 // free_count is the number of free slots, and each of them can be handed out just once. This can't
 // be a claim on the type, since another heap's link that gets through by chance may free a slot
 // twice.
-internal spec fn BoardHeap.is_sound(self) -> Bool {
+internal spec fn HeapOf.is_sound(self) -> Bool {
   @free_count == @free_slots.count() and @free_slots.holds_each_once()
 }
 
 // The next call can't overflow a counter, or run out of addresses.
-internal spec fn BoardHeap.has_numbers_left(self) -> Bool {
+internal spec fn HeapOf.has_numbers_left(self) -> Bool {
   max(max(@moves_in_place, @moves_copied), @sweep_count) < Int.max_value()
-    and @first_address + @boards.size <= Int.max_value() - (1 << 32)
+    and @first_address + @capacity() <= Int.max_value() - (1 << 32)
 }
 
 // This slot was free before and isn't now, and that's the only change to which slots are free.
-spec fn BoardHeap.has_taken(self, slot: Int, before: BoardHeap) -> Bool {
-  before.is_free(slot) and every other in 0..@boards.size {
+spec fn HeapOf.has_taken(self, slot: Int, before: HeapOf<S>) -> Bool {
+  before.is_free(slot) and every other in 0..@capacity() {
     @is_free(other) == (before.is_free(other) and other != slot)
   }
 }

@@ -1,0 +1,39 @@
+// Holds 4x4 boards, in a word each.
+import ../puzzle/board { Board, Direction }
+import ../puzzle/shape { Shape }
+import ./storage { Storage }
+
+pub type PackedStorage { slots: List<Board> }
+
+pub fn new(size: Size) -> PackedStorage {
+  PackedStorage { slots: List.filled(size, Board.solved()) }
+}
+
+pub PackedStorage is Storage {
+  Board = Board
+  Move = Board  // The board after the move.
+
+  fn size(self) -> Size { @slots.size }
+
+  fn shape(self) -> Shape { Shape.four_by_four() }
+
+  fn board(self, slot: Size) -> Board { @slots[slot] }
+
+  fn tile(self, slot: Size, cell: Int) -> Size { @slots[slot].tile(cell) }
+
+  fn blank(self, slot: Size) -> Size { @slots[slot].blank() }
+
+  fn put(edit self, slot: Size, board: Board) { @slots[slot] = board }
+
+  fn plan_move(self, slot: Size, direction: Direction) -> Board? { @slots[slot].moved(direction) }
+
+  fn make_move(edit self, _from: Size, to: Size, move: Board) { @slots[to] = move }
+
+  fn prefetch(self, slot: Int) { @slots.prefetch(slot) }
+
+  fn shape_of(board: Board) -> Shape { board.shape() }
+
+  spec fn boards(self) -> [Board] { @slots }
+
+  spec fn moved(board: Board, direction: Direction) -> Board? { board.moved(direction) }
+}
