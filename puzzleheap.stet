@@ -87,6 +87,7 @@ pub unique type HeapOf<S: Storage> {
 } where free_count <= storage.size() <= 1 << 32
   claim @free_slots.capacity() == @capacity()
   claim every pub method { @capacity() == (old self).capacity() }
+  claim every pub method { @shape() == (old self).shape() }
   // drop has its own claim, since it relies on being given one of this heap's links.
   claim every pub method except [drop] {
     if (old self).is_sound() { @is_sound() }
@@ -132,6 +133,9 @@ pub fn HeapOf.new(capacity: Capacity) -> BoardHeap uses Random {
 
 pub fn HeapOf.capacity(self) -> Size { @storage.size() }
 
+// The shape of every board in the heap.
+pub fn HeapOf.shape(self) -> Shape { @storage.shape() }
+
 // Whether this heap made the link, and every sweep since has kept it. Using a link that isn't live
 // is a bug in the caller, and panics. Another heap's link passes less than one time in a billion.
 pub fn HeapOf.is_live(self, link: Link) -> Bool {
@@ -172,6 +176,24 @@ pub fn HeapOf.board(self, link: Link) -> S.Board {
   claim @is_live(link)
 
   @storage.board(@slot_of(link))
+}
+
+// The tile in one cell of the link's board. It panics if the board has no such cell.
+pub inline fn HeapOf.tile(self, link: Link, cell: Int) -> Size {
+  require 0 <= cell < @shape().cell_count(), "the board has no such cell"
+
+  claim never allocates
+  claim @is_live(link)
+
+  @storage.tile(@slot_of(link), cell)
+}
+
+// The cell of the link's board that has no tile.
+pub inline fn HeapOf.blank(self, link: Link) -> Size {
+  claim never allocates
+  claim @is_live(link)
+
+  @storage.blank(@slot_of(link))
 }
 
 // Marks the link as shared, and returns a second shared link to the same board.

@@ -21,6 +21,13 @@ test "a move through a unique link needs no free slot" {
   expect heap.moves_in_place == 2 and heap.moves_copied == 0
 }
 
+test "a heap that names no shape is 4x4, and a holder can read its cells" {
+  var heap = BoardHeap.new(1), link = heap.add(solved)
+  heap.move(edit link, :up)
+  expect heap.shape() == Shape.of(4, 4)
+  expect heap.blank(link) == 11 and heap.tile(link, 11) == 0 and heap.tile(link, 15) == 12
+}
+
 test "duplicating marks both links shared, and copies nothing" {
   var heap = BoardHeap.new(2), first = heap.add(solved)
   second = heap.duplicate(edit first)
@@ -110,7 +117,7 @@ test "keeping a link twice is the same as keeping it once" {
   expect heap.board(link) == after([:up]) and link.is_unique() and heap.free_count == 1
 }
 
-type Use = read_board | duplicate | move | drop | keep | sweep
+type Use = read_board | read_tile | read_blank | duplicate | move | drop | keep | sweep
 
 // Uses a link after some sweeps. If they left it out, another board has taken its slot.
 fn use_after_sweeps(use: Use, sweep_count: Size, is_kept: Bool) {
@@ -122,6 +129,8 @@ fn use_after_sweeps(use: Use, sweep_count: Size, is_kept: Bool) {
   if not is_kept { _ = heap.add(after([:up])) }
   match use {
     :read_board => _ = heap.board(link)
+    :read_tile => _ = heap.tile(link, 0)
+    :read_blank => _ = heap.blank(link)
     :duplicate => _ = heap.duplicate(edit link)
     :move => heap.move(edit link, :left)
     :drop => heap.drop(link)

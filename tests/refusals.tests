@@ -14,12 +14,14 @@ pub fn is_refused(calls: concurrent fn() fails Refusal) -> Bool {
   false
 }
 
-pub type Use = read_board | duplicate | move | drop | keep | sweep
+pub type Use = read_board | read_tile | read_blank | duplicate | move | drop | keep | sweep
 
 // The list is the heap's own links, which a sweep keeps as well.
 pub fn use_link(use: Use, edit heap: BoardHeap, take link: Link, take own: List<Link> = []) {
   match use {
     :read_board => _ = heap.board(link)
+    :read_tile => _ = heap.tile(link, 0)
+    :read_blank => _ = heap.blank(link)
     :duplicate => _ = heap.duplicate(edit link)
     :move => heap.move(edit link, :up) catch _ {}
     :drop => heap.drop(link)
