@@ -5,6 +5,7 @@
 
 pub module
 
+import ./heap/byte_storage
 import ./heap/free_slots { FreeSlots, SlotSet }
 import ./heap/packed_storage
 import ./heap/storage as storages
@@ -23,20 +24,25 @@ pub type ShapedBoard = shaped_board.ShapedBoard
 // A heap of 4x4 Boards.
 pub type BoardHeap = HeapOf<PackedStorage>
 
+// A heap of ShapedBoards, whose one shape is chosen when the heap is made.
+pub type ShapedHeap = HeapOf<ByteStorage>
+
 // Only code that's generic in the kind of heap has to name these.
 pub trait Storage = storages.Storage
 pub type PackedStorage = packed_storage.PackedStorage
+pub type ByteStorage = byte_storage.ByteStorage
 
 // How many boards a heap has room for. Slots are numbered by a u32.
 pub type Capacity = Int where 0 <= it <= 1 << 32
 
-pub type Refusal = full | off_board
+pub type Refusal = full | off_board | wrong_shape
 
 Refusal is Shown {
   fn text(self) -> Text {
     match self {
       :full => "the heap has no free slot"
       :off_board => "the blank would go over the edge of the board"
+      :wrong_shape => "the board isn't of the heap's shape"
     }
   }
 }
@@ -112,10 +118,11 @@ pub unique type HeapOf<S: Storage> {
     }
   }
 
-// Makes an empty heap. This is the only call that allocates memory or uses Random, so make the
-// heaps for parallel jobs before the jobs begin.
+// Makes an empty heap of 4x4 boards, which takes all of its memory now. Only making a heap uses
+// Random, so make the heaps for parallel jobs before the jobs begin.
 pub fn HeapOf.new(capacity: Capacity) -> BoardHeap uses Random {
   claim result.is_sound() and result.capacity() == capacity and result.free_count == capacity
+  claim result.shape().rows() == 4 and result.shape().columns() == 4
 
   // It has at least half of the addresses ahead of it.
   claim result.first_address < 1 << 62
@@ -123,8 +130,23 @@ pub fn HeapOf.new(capacity: Capacity) -> BoardHeap uses Random {
   // It starts at a number that it draws for itself, out of 2^62.
   claim any Random.below(count) returned drawn { count == 1 << 62 and result.start() == drawn }
 
-  BoardHeap {
-    storage: packed_storage.new(capacity),
+  empty_heap(packed_storage.new(capacity))
+}
+
+// The same as new, for boards of this shape.
+pub fn HeapOf.for_shape(shape: Shape, capacity: Capacity) -> ShapedHeap uses Random {
+  claim result.is_sound() and result.capacity() == capacity and result.free_count == capacity
+  claim result.shape() == shape
+  claim result.first_address < 1 << 62
+  claim any Random.below(count) returned drawn { count == 1 << 62 and result.start() == drawn }
+
+  empty_heap(byte_storage.new(shape, capacity))
+}
+
+fn empty_heap<S: Storage>(take storage: S) -> HeapOf<S> {
+  capacity = storage.size()
+  HeapOf {
+    storage,
     first_address: Random.below(start_count),
     free_slots: FreeSlots.new(capacity),
     free_count: capacity,
@@ -150,7 +172,8 @@ pub fn HeapOf.is_live(self, link: Link) -> Bool {
 // Stores a board, and returns a unique link to it.
 pub inline fn HeapOf.add(edit self, start: S.Board) -> Link fails Refusal {
   claim never allocates
-  claim fails == (old @free_count == 0)
+  claim fails == (S.shape_of(start) != @shape() or old @free_count == 0)
+  claim (fails :wrong_shape) == (S.shape_of(start) != @shape())
   claim never fails :off_board
   claim if succeeds {
     result.is_unique() and @board(result) == start and @free_count == old @free_count - 1
@@ -166,14 +189,17 @@ pub inline fn HeapOf.add(edit self, start: S.Board) -> Link fails Refusal {
   // It takes just the link's slot, and frees none.
   claim if succeeds and (old self).is_sound() { @has_taken(@slot(result), old self) }
 
+  if S.shape_of(start) != @shape() { fail :wrong_shape }
   if @free_count == 0 { fail :full }
   slot = @take_slot()
   @storage.put(slot, start)
   @link_to(slot)
 }
 
+// A copy of the link's board. To read it without one, use tile and blank.
 pub fn HeapOf.board(self, link: Link) -> S.Board {
   claim @is_live(link)
+  claim S.shape_of(result) == @shape()
 
   @storage.board(@slot_of(link))
 }
@@ -216,6 +242,7 @@ pub inline fn HeapOf.move(edit self, edit link: Link, direction: Direction) fail
   claim (old self).is_live(old link)
   claim fails == (after_move is none or (not (old link).is_unique() and old @free_count == 0))
   claim (fails :off_board) == (after_move is none)
+  claim never fails :wrong_shape
   claim if succeeds { link.is_unique() and @board(link) == after_move }
   claim if succeeds {
     @free_count == old @free_count - Int(not (old link).is_unique())

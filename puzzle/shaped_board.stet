@@ -87,6 +87,15 @@ pub fn ShapedBoard.moved(self, direction: Direction) -> ShapedBoard? {
   ShapedBoard { layout: @layout, tiles, blank_cell: u8(target) }
 }
 
+// These two let a heap keep a board's bytes. They aren't methods, so importers don't get them.
+pub fn bytes_of(board: ShapedBoard) -> [u8] { board.tiles }
+
+pub fn from_bytes(shape: Shape, tiles: [u8], blank: u8) -> ShapedBoard {
+  proved require tiles.size == shape.cell_count() and is_board(tiles, blank)
+
+  ShapedBoard { layout: shape, tiles: copy tiles, blank_cell: blank }
+}
+
 // A board prints a row to a line, with a dot for the blank.
 ShapedBoard is Shown {
   fn text(self) -> Text {

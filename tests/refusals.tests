@@ -1,5 +1,5 @@
 // Helpers for tests in which a heap is given a link that it should refuse.
-import puzzleheap { BoardHeap, Link, Refusal }
+import puzzleheap { HeapOf, Link, Refusal, Storage }
 import runtime
 import sim
 import tasks
@@ -17,7 +17,12 @@ pub fn is_refused(calls: concurrent fn() fails Refusal) -> Bool {
 pub type Use = read_board | read_tile | read_blank | duplicate | move | drop | keep | sweep
 
 // The list is the heap's own links, which a sweep keeps as well.
-pub fn use_link(use: Use, edit heap: BoardHeap, take link: Link, take own: List<Link> = []) {
+pub fn use_link<S: Storage>(
+  use: Use,
+  edit heap: HeapOf<S>,
+  take link: Link,
+  take own: List<Link> = [],
+) {
   match use {
     :read_board => _ = heap.board(link)
     :read_tile => _ = heap.tile(link, 0)
