@@ -1,7 +1,12 @@
 // Runs the heap beside a plain model in which every move copies, and compares them after each step.
 import clock { FakeRandom }
-import puzzleheap { BoardHeap, Capacity, Direction, Link }
+import puzzleheap {
+  Board, BoardHeap, Capacity, Direction, HeapOf, Link, Shape, ShapedBoard, ShapedHeap, Side,
+  Storage,
+}
 import random
+import ../heap/byte_storage { ByteStorage }
+import ../heap/packed_storage { PackedStorage }
 import ../puzzle/plain
 import ./refusals { Use, is_refused, use_link }
 
@@ -18,12 +23,35 @@ type Step =
 // Each holder has its own tiles. Holders with the same board_id should be sharing a slot.
 data Holder { tiles: List<Int>, board_id: Int, is_unique: Bool }
 
-type World {
-  heap: BoardHeap,
+// How to make each kind of heap, and to make and read its boards.
+trait Modeled: Storage {
+  new_heap(shape: Shape, capacity: Capacity) -> HeapOf<Self>
+  board_of(shape: Shape, tiles: [Int]) -> Self.Board
+  tiles_of(board: Self.Board) -> List<Int>
+}
+
+PackedStorage is Modeled {
+  fn new_heap(_shape: Shape, capacity: Capacity) -> BoardHeap { BoardHeap.new(capacity) }
+  fn board_of(_shape: Shape, tiles: [Int]) -> Board { plain.board_of(tiles) }
+  fn tiles_of(board: Board) -> List<Int> { plain.tiles_of(board) }
+}
+
+ByteStorage is Modeled {
+  fn new_heap(shape: Shape, capacity: Capacity) -> ShapedHeap {
+    ShapedHeap.for_shape(shape, capacity)
+  }
+
+  fn board_of(shape: Shape, tiles: [Int]) -> ShapedBoard { plain.shaped_board_of(shape, tiles) }
+  fn tiles_of(board: ShapedBoard) -> List<Int> { plain.shaped_tiles_of(board) }
+}
+
+type World<S: Modeled> {
+  heap: HeapOf<S>,
   links: List<Link> = [],
   retired: List<Link> = [],
 
   // The model, where holders[i] stands for links[i].
+  shape: Shape,
   capacity: Int,
   holders: List<Holder> = [],
   stored_ids: Set<Int> = Set(),
@@ -32,7 +60,9 @@ type World {
   moves_copied: Int = 0,
 }
 
-fn World.new(capacity: Capacity) -> World { World { heap: BoardHeap.new(capacity), capacity } }
+fn World.new(capacity: Capacity, shape: Shape = Shape.four_by_four()) -> World<S> {
+  World { heap: S.new_heap(shape, capacity), shape, capacity }
+}
 
 fn World.is_full(self) -> Bool { @stored_ids.size == @capacity }
 
@@ -44,11 +74,11 @@ fn World.new_holder(edit self, tiles: [Int]) -> Holder {
 
 fn World.add(edit self, tiles: [Int]) {
   if @is_full() {
-    expect @heap.add(plain.board_of(tiles)) fails :full
+    expect @heap.add(S.board_of(@shape, tiles)) fails :full
     return
   }
 
-  @links.push(@heap.add(plain.board_of(tiles)))
+  @links.push(@heap.add(S.board_of(@shape, tiles)))
   holder = @new_holder(tiles)
   @holders.push(holder)
 }
@@ -61,7 +91,7 @@ fn World.duplicate(edit self, at: Int) {
 }
 
 fn World.move(edit self, at: Int, direction: Direction) {
-  tiles = plain.moved(@holders[at].tiles, direction) else {
+  tiles = plain.moved(@holders[at].tiles, direction, @shape) else {
     expect @heap.move(edit @links[at], direction) fails :off_board
     return
   }
@@ -103,7 +133,7 @@ fn World.pick(self, pick: u8) -> Int? {
 
 fn World.take_step(edit self, step: Step) {
   match step {
-    :add(seed) => @add(plain.shuffled(seed))
+    :add(seed) => @add(plain.shuffled(seed, @shape))
     :duplicate(pick) => if @pick(pick) is some(at) { @duplicate(at) }
     :move(pick, direction) => if @pick(pick) is some(at) { @move(at, direction) }
     :drop(pick) => if @pick(pick) is some(at) { @drop(at) }
@@ -121,7 +151,10 @@ fn World.take_step(edit self, step: Step) {
 
 fn World.compare(self) {
   for at, holder in @holders {
-    expect plain.tiles_of(@heap.board(@links[at])) == holder.tiles
+    expect S.tiles_of(@heap.board(@links[at])) == holder.tiles
+    expect @heap.board(@links[at]) == S.board_of(@shape, holder.tiles)
+    expect holder.tiles.find(0) == @heap.blank(@links[at])
+    expect every cell, tile in holder.tiles { @heap.tile(@links[at], cell) == tile }
     expect @links[at].is_unique() == holder.is_unique
     if @links[at].is_unique() {
       expect @holders.count(other => other.board_id == holder.board_id) == 1
@@ -141,17 +174,27 @@ fn World.fill_up(edit self) {
 type SmallCapacity = u8 where it <= 6
 
 test "the heap agrees with the model" (capacity: SmallCapacity, steps: List<Step>) {
-  var world = World.new(capacity)
+  var world = World<PackedStorage>.new(capacity)
   for step in steps { world.take_step(step) }
   world.fill_up()
 }
 
-test "the heap agrees with the model through a long run" {
-  capacity = each(1, 2, 7, 40)
-  var world = World.new(capacity), rng = random.new(u64(capacity))
-  for _ in 0..3000 {
+test "a heap of any shape agrees with the model" (
+  rows: Side,
+  columns: Side,
+  capacity: SmallCapacity,
+  steps: List<Step>,
+) {
+  var world = World<ByteStorage>.new(capacity, plain.shape_of(rows, columns))
+  for step in steps { world.take_step(step) }
+  world.fill_up()
+}
+
+fn World.take_random_steps(edit self, step_count: Int, seed: u64) {
+  var rng = random.new(seed)
+  for _ in 0..step_count {
     pick = u8(rng.below(256))
-    world.take_step(match rng.below(100) {
+    @take_step(match rng.below(100) {
       0..=9 => :add(u64(pick))
       10..=27 => :duplicate(pick)
       28..=67 => :move(pick, Direction.all[rng.below(4)])
@@ -161,14 +204,27 @@ test "the heap agrees with the model through a long run" {
       else => :sweep_without(pick)
     })
   }
+}
 
+test "the heap agrees with the model through a long run" {
+  capacity = each(1, 2, 7, 40)
+  var world = World<PackedStorage>.new(capacity)
+  world.take_random_steps(3000, u64(capacity))
   world.fill_up()
   expect world.moves_in_place > 0 and (capacity == 1 or world.moves_copied > 0)
 }
 
+test "a heap of each shape agrees with the model through a long run" {
+  (rows, columns) = (each(2..=16), each(2..=16))
+  var world = World<ByteStorage>.new(7, plain.shape_of(rows, columns))
+  world.take_random_steps(500, u64(16 * rows + columns))
+  world.fill_up()
+  expect world.moves_in_place > 0 and world.moves_copied > 0
+}
+
 // Dropping this many links in a row overflows the heap's stack of free slots.
 test "the heap agrees with the model through a wide search" {
-  var world = World.new(2100), rng = random.new(1)
+  var world = World<PackedStorage>.new(2100), rng = random.new(1)
   for seed in 0..1600 { world.add(plain.shuffled(u64(seed))) }
   for _ in 0..3 {
     for _ in 0..1200 { world.drop(rng.below(world.holders.size)) }
@@ -190,17 +246,21 @@ type HeapIndex = Int where 0 <= it < heap_count
 type Event = step(HeapIndex, Step) | replace(HeapIndex, SmallCapacity)
 
 // Several heaps, each beside its own model. The orphans are the links of heaps that were replaced.
-type Worlds { all: List<World>, orphans: List<Link> = [] }
+type Worlds<S: Modeled> { all: List<World<S>>, orphans: List<Link> = [] }
 
 // Each heap starts with a board, so that even a short run has links to mix up.
-fn world_with_a_board(capacity: SmallCapacity) -> World {
-  var world = World.new(capacity)
+fn world_with_a_board<S: Modeled>(capacity: SmallCapacity, shape: Shape) -> World<S> {
+  var world = World<S>.new(capacity, shape)
   world.take_step(:add(0))
   world
 }
 
-fn Worlds.after(capacities: [SmallCapacity; heap_count], events: [Event]) -> Worlds {
-  var worlds = Worlds { all: capacities.map(capacity => world_with_a_board(capacity)) }
+fn Worlds.after(
+  shape: Shape,
+  capacities: [SmallCapacity; heap_count],
+  events: [Event],
+) -> Worlds<S> {
+  var worlds = Worlds { all: capacities.map(capacity => world_with_a_board<S>(capacity, shape)) }
   for event in events {
     match event {
       :step(at, step) => worlds.all[at].take_step(step)
@@ -214,7 +274,8 @@ fn Worlds.after(capacities: [SmallCapacity; heap_count], events: [Event]) -> Wor
 }
 
 fn Worlds.replace_heap(edit self, at: Int, capacity: SmallCapacity) {
-  World { links, retired, .. } = replace(edit @all[at], world_with_a_board(capacity))
+  fresh = world_with_a_board<S>(capacity, @all[at].shape)
+  World { links, retired, .. } = replace(edit @all[at], fresh)
   @orphans.append(links)
   @orphans.append(retired)
 }
@@ -230,8 +291,19 @@ fn Worlds.compare(self) {
   }
 }
 
+// Gives the first heap one of the links that it didn't make.
+fn Worlds.mix_up(take self, pick: u8, use: Use) {
+  for at in 1..heap_count { @replace_heap(at, 1) }
+  if @orphans.is_empty() { @replace_heap(1, 1) }  // No other had any room.
+  link = @orphans.remove(Int(pick) % @orphans.size)
+  var first = @all.remove(0)
+  use_link(use, edit first.heap, link, take first.links)
+}
+
 test "a link is live only in the heap that made it, and every call of another refuses it" (
   seed: u64,
+  rows: Side,
+  columns: Side,
   capacities: [SmallCapacity; heap_count],
   events: List<Event>,
   pick: u8,
@@ -239,15 +311,12 @@ test "a link is live only in the heap that made it, and every call of another re
 ) {
   // Left to itself, a generated test answers Random with numbers that are mostly small, or equal.
   with Random = FakeRandom { seed } {
-    expect is_refused(() => {
-      var worlds = Worlds.after(capacities, events)
-
-      // The first heap is given one of the links that it didn't make.
-      for at in 1..heap_count { worlds.replace_heap(at, 1) }
-      if worlds.orphans.is_empty() { worlds.replace_heap(1, 1) }  // No other had any room.
-      link = worlds.orphans.remove(Int(pick) % worlds.orphans.size)
-      var first = worlds.all.remove(0)
-      use_link(use, edit first.heap, link, take first.links)
-    })
+    expect is_refused(
+      () => Worlds<PackedStorage>.after(Shape.four_by_four(), capacities, events).mix_up(pick, use)
+    )
+    expect is_refused(
+      () => Worlds<ByteStorage>.after(plain.shape_of(rows, columns), capacities, events)
+        .mix_up(pick, use)
+    )
   }
 }
