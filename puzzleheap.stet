@@ -20,6 +20,8 @@ pub type Direction = board.Direction
 pub type Shape = shapes.Shape
 pub type Side = shapes.Side
 pub type ShapedBoard = shaped_board.ShapedBoard
+pub type ShapedCell = shapes.ShapedCell
+pub type ShapedTile = shapes.ShapedTile
 
 // A heap of 4x4 Boards.
 pub type BoardHeap = HeapOf<PackedStorage>
@@ -205,7 +207,7 @@ pub fn HeapOf.board(self, link: Link) -> S.Board {
 }
 
 // The tile in one cell of the link's board. It panics if the board has no such cell.
-pub inline fn HeapOf.tile(self, link: Link, cell: Int) -> Size {
+pub inline fn HeapOf.tile(self, link: Link, cell: Int) -> ShapedTile {
   require 0 <= cell < @shape().cell_count(), "the board has no such cell"
 
   claim never allocates
@@ -215,7 +217,7 @@ pub inline fn HeapOf.tile(self, link: Link, cell: Int) -> Size {
 }
 
 // The cell of the link's board that has no tile.
-pub inline fn HeapOf.blank(self, link: Link) -> Size {
+pub inline fn HeapOf.blank(self, link: Link) -> ShapedCell {
   claim never allocates
   claim @is_live(link)
 

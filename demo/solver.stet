@@ -1,7 +1,9 @@
 // Finds a shortest solution by IDA*, a depth-first search that's repeated with a rising limit.
 //
 // The search only duplicates a link where it forks, so a run of forced moves copies at most once.
-import puzzleheap { Board, BoardHeap, Capacity, Cell, Direction, Link, Tile }
+import puzzleheap {
+  Board, BoardHeap, Capacity, Direction, HeapOf, Link, Shape, ShapedBoard, ShapedHeap, Storage,
+}
 
 pub data Solution {
   moves: List<Direction>,
@@ -20,16 +22,36 @@ Unsolvable is Shown {
 // moves before it. The distance is that of the board after it.
 type Pending { link: Link, direction: Direction, depth: Int, distance: Int }
 
-type Search { heap: BoardHeap, pending: List<Pending> = [] }
+type Search<S: Storage> {
+  heap: HeapOf<S>,
+  tile_distances: List<[i8; 256]>,
+  pending: List<Pending> = [],
+}
 
-// The search holds at most one board for each move of its path, and no board needs more than 80
+// The search holds at most one board for each move of its path, and no 4x4 board needs more than 80
 // moves. So a heap of 81 boards is always enough, and a larger one is swept less often.
 pub fn solve(start: Board, capacity: Capacity = 1024) -> Solution {
-  if not is_solvable(start) { fail Unsolvable {} }
+  solve_in(BoardHeap.new(capacity), start, ShapedBoard.from_board(start))
+}
 
-  var search = Search { heap: BoardHeap.new(capacity) }, limit = distance_of(start)
+// Solving a board a tile at a time takes fewer than 8 * (rows + columns) moves for each tile. So
+// this heap has room for the longest path, which can be thousands of moves. At 4x4 it's solve's
+// 1,024.
+pub fn solve_shaped(start: ShapedBoard) -> Solution {
+  shape = start.shape()
+  capacity = 8 * (shape.rows() + shape.columns()) * shape.cell_count()
+  solve_in(ShapedHeap.for_shape(shape, capacity), start, start)
+}
+
+// `shaped` is the same board as `start`, which is of the type that this heap holds.
+fn solve_in<S: Storage>(take heap: HeapOf<S>, start: S.Board, shaped: ShapedBoard) -> Solution {
+  if not is_solvable(shaped) { fail Unsolvable {} }
+
+  var search = Search { heap, tile_distances: make_tile_distances(shaped.shape()) }
+  distance = search.distance_of(shaped)
+  var limit = distance
   loop {
-    if search.find_path(start, limit) is some(moves) {
+    if search.find_path(start, distance, limit) is some(moves) {
       return Solution {
         moves,
         moves_in_place: search.heap.moves_in_place,
@@ -44,8 +66,13 @@ pub fn solve(start: Board, capacity: Capacity = 1024) -> Solution {
 }
 
 // Looks for a solution of `limit` moves, given that none is shorter.
-fn Search.find_path(edit self, start: Board, limit: Int) -> List<Direction>? {
-  var path = List.filled(limit, Direction.up), depth = 0, distance = distance_of(start)
+fn Search.find_path(
+  edit self,
+  start: S.Board,
+  start_distance: Int,
+  limit: Int,
+) -> List<Direction>? {
+  var path = List.filled(limit, Direction.up), depth = 0, distance = start_distance
   if @heap.free_count == 0 {
     @heap.sweep_with(_ => {})
   }
@@ -54,14 +81,13 @@ fn Search.find_path(edit self, start: Board, limit: Int) -> List<Direction>? {
 
   while distance > 0 {
     // One of the moves that stay within the limit gets this link, and the rest get duplicates.
-    board = @heap.board(link)
-    blank = board.blank()
+    blank = @heap.blank(link)
     var chosen: (Direction, Int)? = none
     for direction in Direction.all {
       if depth > 0 and direction == path[depth - 1].opposite() { continue }
-      target = direction.step_from(blank) else continue
-      tile = board.tile(target)
-      after = distance + tile_distances[tile][blank] - tile_distances[tile][target]
+      target = @heap.shape().neighbor(blank, direction) else continue
+      tile = @heap.tile(link, target)
+      after = distance + @tile_distances[tile][blank] - @tile_distances[tile][target]
       if depth + 1 + after > limit { continue }
       if chosen is none {
         chosen = (direction, after)
@@ -104,35 +130,40 @@ fn Search.move(edit self, edit link: Link, direction: Direction) {
   @heap.move(edit link, direction)
 }
 
-fn steps_between(a: Cell, b: Cell) -> Int { (a / 4 - b / 4).abs() + (a % 4 - b % 4).abs() }
+fn steps_between(a: Int, b: Int, columns: Int) -> Int {
+  (a / columns - b / columns).abs() + (a % columns - b % columns).abs()
+}
 
 // For each tile and cell, how many steps that cell is from the tile's home. The blank doesn't
 // count.
-const tile_distances = make_tile_distances()
-
-fn make_tile_distances() -> [[i8; 16]; 16] {
-  var distances = [[i8(0); 16]; 16]
-  for tile in 1..16 {
-    for cell in 0..16 { distances[tile][cell] = i8(steps_between(cell, tile - 1)) }
+fn make_tile_distances(shape: Shape) -> List<[i8; 256]> {
+  var distances = List.filled(shape.cell_count(), [i8(0); 256])
+  for tile in 1..shape.cell_count() {
+    for cell in 0..shape.cell_count() {
+      distances[tile][cell] = i8(steps_between(cell, tile - 1, shape.columns()))
+    }
   }
 
   distances
 }
 
 // The Manhattan distance. No solution is shorter, since a move takes one tile one step.
-fn distance_of(board: Board) -> Int {
+fn Search.distance_of(self, board: ShapedBoard) -> Int {
   var total = 0
-  for cell in 0..16 { total += tile_distances[board.tile(cell)][cell] }
+  for cell in 0..board.shape().cell_count() { total += @tile_distances[board.tile(cell)][cell] }
   total
 }
 
-// A move keeps the parity of the blank's row plus the number of pairs of tiles that are out of
-// order. That's odd for the solved board, and for just the boards that can reach it.
-fn is_solvable(board: Board) -> Bool {
-  var total = board.blank() / 4
-  for later in 0..16 {
+// A move up or down takes a tile past columns - 1 others. So every move keeps the parity of the
+// pairs of tiles that are out of order, plus that many for each row below the blank. That's even
+// for the solved board, and for just the boards that can reach it.
+fn is_solvable(board: ShapedBoard) -> Bool {
+  shape = board.shape()
+  rows_below = shape.rows() - 1 - board.blank() / shape.columns()
+  var total = rows_below * (shape.columns() - 1)
+  for later in 0..shape.cell_count() {
     for earlier in 0..later { total += Int(0 < board.tile(later) < board.tile(earlier)) }
   }
 
-  total % 2 == 1
+  total % 2 == 0
 }

@@ -3,9 +3,9 @@ import ../puzzle/plain
 
 const solved: List<Int> = [1, 2, 3, 4, 5, 6, 7, 8, 9, 10, 11, 12, 13, 14, 15, 0]
 
-fn played(start: [Int], moves: [Direction]) -> List<Int>? {
+fn played(start: [Int], moves: [Direction], shape: Shape = Shape.four_by_four()) -> List<Int>? {
   var tiles = copy start
-  for direction in moves { tiles = try plain.moved(tiles, direction) }
+  for direction in moves { tiles = try plain.moved(tiles, direction, shape) }
   tiles
 }
 
@@ -22,17 +22,17 @@ fn scrambled(seed: u64, move_count: Int) -> List<Int> {
   tiles
 }
 
-test "every board within nine moves gets as short a solution as a breadth-first search finds" {
-  var seen = Set.of([solved]), level: List<List<Int>> = [solved]
-  for length in 0..=9 {
+// The length of a shortest solution of each board that has one within the limit, by a breadth-first
+// search.
+fn lengths_within(limit: Int, shape: Shape) -> Map<List<Int>, Int> {
+  var lengths = Map.of_pairs([(plain.solved(shape), 0)]), level = lengths.keys()
+  for length in 1..=limit {
     var next_level = List<List<Int>>()
     for tiles in level {
-      solution = solve(plain.board_of(tiles), 16)
-      expect solution.moves.size == length and played(tiles, solution.moves) == solved
       for direction in Direction.all {
-        next = plain.moved(tiles, direction) else continue
-        if not seen.has(next) {
-          seen.add(next)
+        next = plain.moved(tiles, direction, shape) else continue
+        if not lengths.has(next) {
+          lengths[next] = length
           next_level.push(next)
         }
       }
@@ -40,6 +40,83 @@ test "every board within nine moves gets as short a solution as a breadth-first 
 
     level = next_level
   }
+
+  lengths
+}
+
+test "every board within nine moves gets as short a solution as a breadth-first search finds" {
+  for tiles, length in lengths_within(9, Shape.four_by_four()) {
+    solution = solve(plain.board_of(tiles), 16)
+    expect solution.moves.size == length and played(tiles, solution.moves) == solved
+  }
+}
+
+fn expect_solution(shape: Shape, tiles: [Int], length: Int) {
+  solution = solve_shaped(plain.shaped_board_of(shape, tiles))
+  expect solution.moves.size == length
+  expect played(tiles, solution.moves, shape) == plain.solved(shape)
+}
+
+test "a board of another shape gets as short a solution as a breadth-first search finds" {
+  shape = plain.shape_of(each(2, 3, 5, 16), each(2, 3, 4, 16))
+  for tiles, length in lengths_within(if shape.cell_count() < 16 { 11 } else { 6 }, shape) {
+    expect_solution(shape, tiles, length)
+  }
+}
+
+fn every_order(count: Int) -> List<List<Int>> {
+  if count == 0 { return [[]] }
+  every_order(count - 1)
+    .flat_map(rest => List.filled_by(count, at => rest[..at] + [count - 1] + rest[at..]))
+}
+
+test "every board of up to six cells is either solved in the fewest moves, or rightly refused" {
+  (rows, columns) = each((2, 2), (2, 3), (3, 2))
+  shape = plain.shape_of(rows, columns)
+  lengths = lengths_within(100, shape)
+  for tiles in every_order(shape.cell_count()) {
+    if lengths.get(tiles) is some(length) {
+      expect_solution(shape, tiles, length)
+    } else {
+      expect solve_shaped(plain.shaped_board_of(shape, tiles)) fails Unsolvable {}
+    }
+  }
+}
+
+test "at each shape, a scrambled board can be solved, but not with two tiles exchanged" {
+  shape = plain.shape_of(each(2..=16), each(2..=16))
+  var tiles = plain.solved(shape), rng = random.new(shape.cell_count())
+  for _ in 0..4 {
+    for _ in 0..100 {
+      tiles = plain.moved(tiles, Direction.all[rng.below(4)], shape) else continue
+    }
+
+    expect is_solvable(plain.shaped_board_of(shape, tiles))
+
+    var exchanged = copy tiles
+    at = if tiles[..2].has(0) { 2 } else { 0 }
+    exchanged.swap(at, at + 1)
+    expect not is_solvable(plain.shaped_board_of(shape, exchanged))
+  }
+}
+
+// The blank goes round a square, from its bottom right corner.
+fn laps(count: Size, side: Size) -> List<Direction> {
+  sides: [Direction; 4] = [:up, :left, :down, :right]
+  List.filled_by(count * 4 * side, move => sides[move / side % 4])
+}
+
+// Each of these moves takes a tile one step further from home, so no solution has fewer.
+test "a 16x16 solution can have over a thousand moves" {
+  shape = plain.shape_of(16, 16)
+  moves = laps(15, 15) + [Direction.up, :left] + laps(5, 13)
+  tiles = played(plain.solved(shape), moves, shape) else panic("the moves are legal")
+  expect_solution(shape, tiles, 1162)
+}
+
+test "both kinds of heap give the same solution and counts at 4x4" (seed: u64) {
+  board = plain.board_of(scrambled(seed, 26))
+  expect solve_shaped(ShapedBoard.from_board(board)) == solve(board)
 }
 
 test "a heap with one slot more than the solution has moves gives the same answer" (seed: u64) {
@@ -67,7 +144,7 @@ test "a heap that's too small is reported" {
 
 test "a board with two tiles exchanged is refused" (seed: u64) {
   var tiles = scrambled(seed, 100)
-  expect is_solvable(plain.board_of(tiles))
+  expect is_solvable(ShapedBoard.from_board(plain.board_of(tiles)))
 
   at = if tiles[..2].has(0) { 2 } else { 0 }
   tiles.swap(at, at + 1)

@@ -1,6 +1,6 @@
 // Holds boards of any one shape, in a byte for each cell and one more for the blank.
 import ../puzzle/board { Direction }
-import ../puzzle/shape { Shape }
+import ../puzzle/shape { Shape, ShapedCell, ShapedTile }
 import ../puzzle/shaped_board { ShapedBoard }
 import ./free_slots { SlotCount }
 import ./storage { Storage }
@@ -29,7 +29,7 @@ fn ByteStorage.start(self, slot: Size) -> Int { slot * @layout.cell_count() }
 
 pub ByteStorage is Storage {
   Board = ShapedBoard
-  Move = Size  // The cell that the blank goes to.
+  Move = ShapedCell  // The cell that the blank goes to.
 
   fn size(self) -> Size { @blanks.size }
 
@@ -39,20 +39,20 @@ pub ByteStorage is Storage {
     shaped_board.from_bytes(@layout, @tiles[@start(slot)..@start(slot + 1)], @blanks[slot])
   }
 
-  fn tile(self, slot: Size, cell: Int) -> Size { @tiles[@start(slot) + cell] }
+  fn tile(self, slot: Size, cell: Int) -> ShapedTile { @tiles[@start(slot) + cell] }
 
-  fn blank(self, slot: Size) -> Size { @blanks[slot] }
+  fn blank(self, slot: Size) -> ShapedCell { @blanks[slot] }
 
   fn put(edit self, slot: Size, board: ShapedBoard) {
     @tiles[@start(slot)..@start(slot + 1)].copy_from(shaped_board.bytes_of(board))
     @blanks[slot] = u8(board.blank())
   }
 
-  inline fn plan_move(self, slot: Size, direction: Direction) -> Size? {
+  inline fn plan_move(self, slot: Size, direction: Direction) -> ShapedCell? {
     @layout.neighbor(@blanks[slot], direction)
   }
 
-  inline fn make_move(edit self, from: Size, to: Size, target: Size) {
+  inline fn make_move(edit self, from: Size, to: Size, target: ShapedCell) {
     start = @start(to)
     if from != to { @tiles.copy_items(@start(from), start, @layout.cell_count()) }
     @tiles.swap(start + @blanks[from], start + target)

@@ -1,6 +1,6 @@
 // Holds 4x4 boards, in a word each.
 import ../puzzle/board { Board, Direction }
-import ../puzzle/shape { Shape }
+import ../puzzle/shape { Shape, ShapedCell, ShapedTile }
 import ./storage { Storage }
 
 pub type PackedStorage { slots: List<Board> }
@@ -19,9 +19,9 @@ pub PackedStorage is Storage {
 
   fn board(self, slot: Size) -> Board { @slots[slot] }
 
-  fn tile(self, slot: Size, cell: Int) -> Size { @slots[slot].tile(cell) }
+  fn tile(self, slot: Size, cell: Int) -> ShapedTile { @slots[slot].tile(cell) }
 
-  fn blank(self, slot: Size) -> Size { @slots[slot].blank() }
+  fn blank(self, slot: Size) -> ShapedCell { @slots[slot].blank() }
 
   fn put(edit self, slot: Size, board: Board) { @slots[slot] = board }
 

@@ -1,7 +1,7 @@
 // What a heap needs of the memory that holds its boards. The heap looks after the links and the
 // free slots, so that code and its proofs serve for each way of laying boards out.
 import ../puzzle/board { Direction }
-import ../puzzle/shape { Shape }
+import ../puzzle/shape { Shape, ShapedCell, ShapedTile }
 
 // A fixed number of slots, each with a board of the same shape.
 pub trait Storage: Owned {
@@ -13,8 +13,8 @@ pub trait Storage: Owned {
   size(self) -> Size uses nothing
   shape(self) -> Shape uses nothing
   board(self, slot: Size) -> Self.Board uses nothing
-  tile(self, slot: Size, cell: Int) -> Size uses nothing
-  blank(self, slot: Size) -> Size uses nothing
+  tile(self, slot: Size, cell: Int) -> ShapedTile uses nothing
+  blank(self, slot: Size) -> ShapedCell uses nothing
 
   // The board has to be of this shape.
   put(edit self, slot: Size, board: Self.Board) uses nothing

@@ -4,6 +4,10 @@ import ./board { Direction }
 // How many rows or columns a board can have.
 pub type Side = Int where 2 <= it <= 16
 
+// Cell and Tile stop at 15. These have room for the largest shape.
+pub type ShapedCell = Int where 0 <= it < 256
+pub type ShapedTile = Int where 0 <= it < 256
+
 // The sides are bytes, since each board carries its shape.
 pub type Shape { row_count: SideByte, column_count: SideByte }
 
@@ -33,7 +37,7 @@ pub fn Shape.cell_count(self) -> Size {
 }
 
 // Returns the next cell in this direction, or none at the edge of the board.
-pub inline fn Shape.neighbor(self, cell: Int, direction: Direction) -> Size? {
+pub inline fn Shape.neighbor(self, cell: Int, direction: Direction) -> ShapedCell? {
   require 0 <= cell < @cell_count(), "the board has no such cell"
 
   spec row = cell / @columns() + direction.row_step

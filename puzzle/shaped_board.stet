@@ -1,6 +1,6 @@
 // A board of any shape, as a value that owns a byte for each cell.
 import ./board { Board, Direction }
-import ./shape { Shape }
+import ./shape { Shape, ShapedCell, ShapedTile }
 
 // The tiles are row by row, with 0 for the blank.
 pub type ShapedBoard { layout: Shape, tiles: List<u8>, blank_cell: u8 }
@@ -53,14 +53,14 @@ pub fn ShapedBoard.from_board(board: Board) -> ShapedBoard {
 
 pub fn ShapedBoard.shape(self) -> Shape { @layout }
 
-pub fn ShapedBoard.tile(self, cell: Int) -> Size {
+pub fn ShapedBoard.tile(self, cell: Int) -> ShapedTile {
   require 0 <= cell < @shape().cell_count(), "the board has no such cell"
 
   @tiles[cell]
 }
 
 // Returns the cell that has no tile.
-pub fn ShapedBoard.blank(self) -> Size {
+pub fn ShapedBoard.blank(self) -> ShapedCell {
   claim result < @shape().cell_count()
   claim every cell in 0..@shape().cell_count() { (@tile(cell) == 0) == (cell == result) }
 
