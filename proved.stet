@@ -1,10 +1,14 @@
-// Proves SPEC.md's rules over any run of calls on one heap. This file is only here for its proofs,
-// and the package's users can't import it.
-import ./puzzleheap { Board, BoardHeap, Capacity, Direction, Link }
+// Proves SPEC.md's rules over any run of calls on one heap, of either kind and any shape. This file
+// is only here for its proofs, and the package's users can't import it.
+import ./puzzleheap {
+  Board, BoardHeap, ByteStorage, Capacity, Direction, HeapOf, Link, PackedStorage, Shape,
+  ShapedBoard, ShapedHeap, Storage,
+}
 
 // A step's Size picks one of the links, and the step does nothing if there's no such link.
-pub type Step =
-  | add(Board)
+pub type Step<B> =
+  | add(B)
+  | look(Size, Size)  // It reads the board, the blank and this cell, if the board has it.
   | duplicate(Size)
   | move(Size, Direction)
   | drop(Size)
@@ -14,15 +18,15 @@ pub type Step =
   | swap(Size, Size)              // This lets any of the links be the first ones.
 
 // A heap, and every live link to it.
-pub type World {
-  heap: BoardHeap,
+pub type World<S: Storage> {
+  heap: HeapOf<S>,
   links: List<Link> = [],
 
   // The links that a sweep left out, which their holders still have.
   retired: List<Link> = [],
 
   // What each link's holder would have if every move copied. These are never read from the heap.
-  copies: List<Board> = [],
+  copies: List<S.Board> = [],
 }
   claim @heap.is_sound() and @copies.size == @links.size
   // No reachable board is freed.
@@ -35,19 +39,33 @@ pub type World {
   }
   // Every holder sees what it would if every move copied.
   claim every at, link in @links { @heap.board(link) == @copies[at] }
+  // Every holder's board has the heap's shape.
+  claim every link in @links { S.shape_of(@heap.board(link)) == @heap.shape() }
   // A link that a sweep left out is never live again.
   claim every link in @retired { @heap.is_retired(link) and not @heap.is_live(link) }
 
 // The result is a World, so it has to meet the claims above, whatever the steps are.
-pub fn run(capacity: Capacity, steps: [Step]) -> World {
+pub fn run(capacity: Capacity, steps: [Step<Board>]) -> World<PackedStorage> {
   var world = World { heap: BoardHeap.new(capacity) }
   for step in steps { world.take_step(step) }
   world
 }
 
-// The other claims say nothing of a call that panics. This one says that none does, for as long as
+pub fn run_shaped(
+  shape: Shape,
+  capacity: Capacity,
+  steps: [Step<ShapedBoard>],
+) -> World<ByteStorage> {
+  claim result.heap.shape() == shape
+
+  var world = World { heap: ShapedHeap.for_shape(shape, capacity) }
+  for step in steps { world.take_step(step) }
+  world
+}
+
+// The other claims say nothing of a call that panics. These two say that none does, for as long as
 // the heap's 63-bit counters and addresses last.
-pub fn take_step_safely(edit world: World, step: Step) {
+pub fn take_step_safely(edit world: World<PackedStorage>, step: Step<Board>) {
   proved require world.heap.has_numbers_left()
 
   claim never panics
@@ -55,9 +73,22 @@ pub fn take_step_safely(edit world: World, step: Step) {
   world.take_step(step)
 }
 
-fn World.take_step(edit self, step: Step) {
+pub fn take_shaped_step_safely(edit world: World<ByteStorage>, step: Step<ShapedBoard>) {
+  proved require world.heap.has_numbers_left()
+
+  claim never panics
+
+  world.take_step(step)
+}
+
+fn World.take_step(edit self, step: Step<S.Board>) {
+  claim @heap.shape() == (old @heap).shape()
+
   match step {
     :add(start) => @add(start)
+    :look(at, cell) => if at < @links.size and cell < @heap.shape().cell_count() {
+      _ = @look(at, cell)
+    }
     :duplicate(at) => if at < @links.size { @duplicate(at) }
     :move(at, direction) => if at < @links.size { @move(at, direction) }
     :drop(at) => if at < @links.size { @drop(at) }
@@ -70,12 +101,23 @@ fn World.take_step(edit self, step: Step) {
   }
 }
 
-fn World.add(edit self, start: Board) {
-  claim @copies == if old @heap.free_count > 0 { old @copies + [start] } else { old @copies }
+fn World.add(edit self, start: S.Board) {
+  spec is_accepted = S.shape_of(start) == (old @heap).shape() and old @heap.free_count > 0
+
+  claim @copies == if is_accepted { old @copies + [start] } else { old @copies }
 
   link = @heap.add(start) catch _ { return }
   @links.push(link)
   @copies.push(start)
+}
+
+fn World.look(self, at: Size, cell: Size) -> (S.Board, Int, Int) {
+  require at < @links.size and cell < @heap.shape().cell_count()
+
+  claim result.0 == @copies[at]
+  claim result.1 == S.blank_of(@copies[at]) and result.2 == S.tile_of(@copies[at], cell)
+
+  (@heap.board(@links[at]), @heap.blank(@links[at]), @heap.tile(@links[at], cell))
 }
 
 fn World.duplicate(edit self, at: Size) {
@@ -91,7 +133,7 @@ fn World.move(edit self, at: Size, direction: Direction) {
 
   // The copy doesn't go by the heap's answer, so a move that's wrongly refused would show.
   has_room = @links[at].is_unique() or @heap.free_count > 0
-  if has_room and @copies[at].moved(direction) is some(after) { @copies[at] = after }
+  if has_room and S.moved(@copies[at], direction) is some(after) { @copies[at] = after }
   @heap.move(edit @links[at], direction) catch _ {}
 }
 

@@ -212,6 +212,7 @@ pub inline fn HeapOf.tile(self, link: Link, cell: Int) -> ShapedTile {
 
   claim never allocates
   claim @is_live(link)
+  claim result == S.tile_of(@board(link), cell)
 
   @storage.tile(@slot_of(link), cell)
 }
@@ -220,6 +221,7 @@ pub inline fn HeapOf.tile(self, link: Link, cell: Int) -> ShapedTile {
 pub inline fn HeapOf.blank(self, link: Link) -> ShapedCell {
   claim never allocates
   claim @is_live(link)
+  claim result == S.blank_of(@board(link))
 
   @storage.blank(@slot_of(link))
 }
@@ -286,6 +288,9 @@ pub inline fn HeapOf.move(edit self, edit link: Link, direction: Direction) fail
     link = @link_to(new_slot)
     @moves_copied += 1
   }
+
+  // The storage has made the same move as the board's own `moved`.
+  prove @is_live(link) and @boards()[@slot(link)] == after_move
 }
 
 // Uses up a link. If it's unique, its slot is free at once. A shared board waits for a sweep,

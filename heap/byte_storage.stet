@@ -1,7 +1,7 @@
 // Holds boards of any one shape, in a byte for each cell and one more for the blank.
 import ../puzzle/board { Direction }
 import ../puzzle/shape { Shape, ShapedCell, ShapedTile }
-import ../puzzle/shaped_board { ShapedBoard }
+import ../puzzle/shaped_board { ShapedBoard, bytes_of, from_bytes, with_blank_in }
 import ./free_slots { SlotCount }
 import ./storage { Storage }
 
@@ -13,15 +13,40 @@ pub type ByteStorage {
 
   // Each slot's blank cell, so that nothing has to search for it.
   blanks: List<u8>,
+
+  // The boards that those bytes stand for.
+  values: ProofOnly<List<ShapedBoard>>,
 }
+  claim @values.size == @blanks.size and @tiles.size == @blanks.size * @layout.cell_count()
+  claim every slot, board in @values { board.shape() == @layout and board.blank() == @blanks[slot] }
+  claim every slot, board in @values { is_in_slot(@tiles, slot, bytes_of(board)) }
 
 // Every slot starts with the solved board.
 pub fn new(shape: Shape, size: SlotCount) -> ByteStorage {
+  claim result.shape() == shape and result.size() == size
+
   solved = ShapedBoard.solved(shape)
-  var tiles = List<u8>()
-  tiles.reserve(size * shape.cell_count())
-  for _ in 0..size { tiles.extend(shaped_board.bytes_of(solved)) }
-  ByteStorage { layout: shape, tiles, blanks: List.filled(size, u8(solved.blank())) }
+  var tiles = List.filled(size * shape.cell_count(), u8(0))
+  for slot in 0..size {
+    invariant tiles.size == size * shape.cell_count()
+    invariant every earlier in 0..slot { is_in_slot(tiles, earlier, bytes_of(solved)) }
+
+    write(edit tiles, slot, bytes_of(solved))
+  }
+
+  ByteStorage {
+    layout: shape,
+    tiles,
+    blanks: List.filled(size, u8(solved.blank())),
+    values: proof_only(range_list(0, size).map(_ => solved)),
+  }
+}
+
+fn write(edit tiles: [u8], slot: Size, board: [u8]) {
+  claim is_in_slot(tiles, slot, board) and differs_only_in(tiles, old tiles, slot, board.size)
+
+  start = slot * board.size
+  tiles[start..start + board.size].copy_from(board)
 }
 
 // Where a slot's tiles begin.
@@ -36,16 +61,27 @@ pub ByteStorage is Storage {
   fn shape(self) -> Shape { @layout }
 
   fn board(self, slot: Size) -> ShapedBoard {
-    shaped_board.from_bytes(@layout, @tiles[@start(slot)..@start(slot + 1)], @blanks[slot])
+    claim never panics
+    claim result == @values[slot]
+
+    start = @start(slot)
+    from_bytes(@layout, @tiles[start..start + @layout.cell_count()], @blanks[slot])
   }
 
-  fn tile(self, slot: Size, cell: Int) -> ShapedTile { @tiles[@start(slot) + cell] }
+  fn tile(self, slot: Size, cell: Int) -> ShapedTile {
+    claim result == @values[slot].tile(cell)
+
+    @tiles[@start(slot) + cell]
+  }
 
   fn blank(self, slot: Size) -> ShapedCell { @blanks[slot] }
 
   fn put(edit self, slot: Size, board: ShapedBoard) {
-    @tiles[@start(slot)..@start(slot + 1)].copy_from(shaped_board.bytes_of(board))
+    claim slot < @size() and @values == (old @values).with_item_at(slot, board)
+
     @blanks[slot] = u8(board.blank())
+    write(edit @tiles, slot, bytes_of(board))
+    @values = proof_only(@values.with_item_at(slot, board))
   }
 
   inline fn plan_move(self, slot: Size, direction: Direction) -> ShapedCell? {
@@ -53,17 +89,61 @@ pub ByteStorage is Storage {
   }
 
   inline fn make_move(edit self, from: Size, to: Size, target: ShapedCell) {
-    start = @start(to)
-    if from != to { @tiles.copy_items(@start(from), start, @layout.cell_count()) }
-    @tiles.swap(start + @blanks[from], start + target)
+    claim from < @size() and to < @size() and target < @layout.cell_count()
+    claim @values == (old @values).with_item_at(to, with_blank_in(old @values[from], target))
+
+    count = @layout.cell_count()
+    blank = @blanks[from]
     @blanks[to] = u8(target)
+    start = to * count
+    if from != to { @tiles.copy_items(from * count, start, count) }
+    @tiles[start..start + count].swap(blank, target)
+    @values = proof_only(@values.with_item_at(to, with_blank_in(@values[from], target)))
+    prove is_in_slot(@tiles, to, bytes_of(@values[to]))
+    prove differs_only_in(@tiles, old @tiles, to, count)
   }
 
   fn prefetch(self, slot: Int) { @tiles.prefetch(slot * @layout.cell_count()) }
 
+  spec fn boards(self) -> [ShapedBoard] { @values }
+
   fn shape_of(board: ShapedBoard) -> Shape { board.shape() }
+  fn tile_of(board: ShapedBoard, cell: Int) -> ShapedTile { board.tile(cell) }
+  fn blank_of(board: ShapedBoard) -> ShapedCell { board.blank() }
+  fn moved(board: ShapedBoard, direction: Direction) -> ShapedBoard? { board.moved(direction) }
+}
 
-  spec fn boards(self) -> [ShapedBoard] { range_list(0, @size()).map(slot => @board(slot)) }
+spec fn is_in_slot(tiles: [u8], slot: Int, board: [u8]) -> Bool {
+  opaque
 
-  spec fn moved(board: ShapedBoard, direction: Direction) -> ShapedBoard? { board.moved(direction) }
+  start = slot * board.size
+  0 <= start <= tiles.size - board.size and tiles[start..start + board.size] == board
+}
+
+// The tiles are the same outside one slot, where each slot has `count` of them.
+spec fn differs_only_in(after: [u8], before: [u8], slot: Int, count: Int) -> Bool {
+  opaque
+
+  after.size == before.size and every at in 0..after.size {
+    slot * count <= at < slot * count + count or after[at] == before[at]
+  }
+}
+
+// Slots don't overlap, so a change to one leaves the board in any other.
+proof fn other_slots_stay(
+  after: [u8],
+  before: [u8],
+  changed: Int,
+  count: Int,
+  other: Int,
+  board: [u8],
+) {
+  about differs_only_in(after, before, changed, count), is_in_slot(before, other, board)
+
+  require differs_only_in(after, before, changed, count), is_in_slot(before, other, board)
+  require board.size == count, other != changed
+
+  claim is_in_slot(after, other, board)
+
+  prove other * count + count <= changed * count or changed * count + count <= other * count
 }

@@ -31,9 +31,10 @@ pub PackedStorage is Storage {
 
   fn prefetch(self, slot: Int) { @slots.prefetch(slot) }
 
-  fn shape_of(board: Board) -> Shape { board.shape() }
-
   spec fn boards(self) -> [Board] { @slots }
 
-  spec fn moved(board: Board, direction: Direction) -> Board? { board.moved(direction) }
+  fn shape_of(board: Board) -> Shape { board.shape() }
+  fn tile_of(board: Board, cell: Int) -> ShapedTile { board.tile(cell) }
+  fn blank_of(board: Board) -> ShapedCell { board.blank() }
+  fn moved(board: Board, direction: Direction) -> Board? { board.moved(direction) }
 }

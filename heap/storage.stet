@@ -12,12 +12,17 @@ pub trait Storage: Owned {
 
   size(self) -> Size uses nothing
   shape(self) -> Shape uses nothing
+
   board(self, slot: Size) -> Self.Board uses nothing
-  tile(self, slot: Size, cell: Int) -> ShapedTile uses nothing
+    proved require slot < @size()
+
   blank(self, slot: Size) -> ShapedCell uses nothing
 
-  // The board has to be of this shape.
+  tile(self, slot: Size, cell: Int) -> ShapedTile uses nothing
+    proved require slot < @size() and 0 <= cell < @shape().cell_count()
+
   put(edit self, slot: Size, board: Self.Board) uses nothing
+    proved require Self.shape_of(board) == @shape()
 
   // Returns none if the blank would go over the edge.
   plan_move(self, slot: Size, direction: Direction) -> Self.Move? uses nothing
@@ -29,9 +34,12 @@ pub trait Storage: Owned {
   // Asks the cache for a slot, which may be past the end.
   prefetch(self, slot: Int) uses nothing
 
-  shape_of(board: Self.Board) -> Shape uses nothing
-
-  // Claims use these for the board in each slot, and for that type of board's own `moved`.
+  // The board in each slot, for claims.
   spec boards(self) -> [Self.Board]
-  spec moved(board: Self.Board, direction: Direction) -> Self.Board?
+
+  // These are the board's own methods, for code and claims that don't know its type.
+  shape_of(board: Self.Board) -> Shape uses nothing
+  tile_of(board: Self.Board, cell: Int) -> ShapedTile uses nothing
+  blank_of(board: Self.Board) -> ShapedCell uses nothing
+  moved(board: Self.Board, direction: Direction) -> Self.Board? uses nothing
 }

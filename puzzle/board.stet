@@ -50,6 +50,12 @@ fn Direction.leaves_board_from(self, cell: Cell) -> Bool {
 // cell, going round from the last cell to the first. So nothing has to search for the blank.
 pub type Board { bits: u64 }
   claim every place in 1..cell_count { four_bits(@bits, place) != 0 }
+  // No tile is there twice, so each is there once.
+  claim every place in 1..cell_count {
+    every other in 1..cell_count {
+      other == place or four_bits(@bits, other) != four_bits(@bits, place)
+    }
+  }
 
 Board is Equal
 

@@ -81,13 +81,20 @@ pub fn ShapedBoard.moved(self, direction: Direction) -> ShapedBoard? {
     }
   }
 
-  target = try @layout.neighbor(@blank_cell, direction)
-  var tiles = copy @tiles
-  tiles.swap(@blank_cell, target)
-  ShapedBoard { layout: @layout, tiles, blank_cell: u8(target) }
+  with_blank_in(self, try @layout.neighbor(@blank_cell, direction))
 }
 
-// These two let a heap keep a board's bytes. They aren't methods, so importers don't get them.
+// The next three are for the heap's storage. They aren't methods, so importers don't get them.
+
+// Exchanges the blank with the tile in this cell.
+pub fn with_blank_in(board: ShapedBoard, cell: ShapedCell) -> ShapedBoard {
+  require cell < board.shape().cell_count()
+
+  var tiles = copy board.tiles
+  tiles.swap(board.blank_cell, cell)
+  ShapedBoard { layout: board.layout, tiles, blank_cell: u8(cell) }
+}
+
 pub fn bytes_of(board: ShapedBoard) -> [u8] { board.tiles }
 
 pub fn from_bytes(shape: Shape, tiles: [u8], blank: u8) -> ShapedBoard {
