@@ -1,8 +1,8 @@
 # puzzleheap
-A fixed heap of fifteen-puzzle boards for a solver that treats boards as immutable. A link to a board
-is one 64-bit integer, and one of its bits says whether it's unique or shared. A move through a
-unique link overwrites the board, since nobody else can see it. Only a move through a shared link
-makes a copy.
+A fixed heap of sliding-tile boards, from 2x2 to 16x16, for a solver that treats boards as immutable. A
+link to a board is one 64-bit integer, and one of its bits says whether it's unique or shared. A move
+through a unique link overwrites the board, since nobody else can see it. Only a move through a shared
+link makes a copy.
 
 Add it to a program with `stet add PATH/TO/THIS/FOLDER local/puzzleheap`. Each new heap draws a random
 number, so in your package.stet, put this indented line right below `package local/puzzleheap …`:
@@ -11,7 +11,7 @@ number, so in your package.stet, put this indented line right below `package loc
   may use Random
 ```
 
-Then this runs:
+Then this runs. It names no shape, so its boards are 4x4.
 
 ```stet
 import local/puzzleheap { Board, BoardHeap }
@@ -35,8 +35,9 @@ fn main() {
 |-|-|
 | `Board.of(tiles)` | Makes a board from 0 to 15, row by row, with 0 for the blank. Otherwise returns none. |
 | `BoardHeap.new(capacity)` | Makes a heap of up to 2^32 boards, at a little over 8 bytes each. This is all the memory that it ever takes. |
-| `add(board)` | Returns a unique link, or fails with `:full`. |
-| `board(link)` | Returns the board, which has `tile(cell)`, `blank()` and `moved(direction)`. |
+| `add(board)` | Returns a unique link, or fails with `:wrong_shape` or else `:full`. |
+| `board(link)` | Returns a copy of the board, which has `shape()`, `tile(cell)`, `blank()` and `moved(direction)`. |
+| `tile(link, cell)`, `blank(link)` | Return one cell's tile, or the blank's cell, with no copy. Asking a heap or a board for a cell that the board doesn't have panics. |
 | `duplicate(edit link)` | Returns a second link, and marks both shared. |
 | `move(edit link, direction)` | Moves the blank `:up`, `:down`, `:left` or `:right`, and leaves the link unique. It fails with `:off_board`, or with `:full` if it needs a copy and has no room. |
 | `drop(link)` | Uses up a link, and frees its slot if it's unique. |
@@ -48,6 +49,34 @@ again. It counts `moves_in_place`, `moves_copied` and `sweep_count`.
 
 **Used-up links.** The compiler won't let you copy a link, forge one, or use one after `drop`. A link
 that you leave out of a sweep is retired: `is_live(link)` is false from then on, and using it panics.
+
+## Other shapes
+A `ShapedHeap` holds `ShapedBoard`s of one shape, which you choose as the program runs. They have all the
+calls above, and the same links.
+
+```stet
+import local/puzzleheap { Shape, ShapedBoard, ShapedHeap }
+
+fn main() {
+  shape = Shape.of(3, 5) else panic("a side is 2 to 16")
+  var heap = ShapedHeap.for_shape(shape, 100)
+  var link = heap.add(ShapedBoard.solved(shape))
+  heap.move(edit link, :up)
+  Console.print("the blank is in cell {heap.blank(link)}, above tile {heap.tile(link, 14)}")
+}
+```
+
+| Call | What it does |
+|-|-|
+| `Shape.of(rows, columns)` | Returns none unless each is 2 to 16. A shape has `rows()`, `columns()`, `cell_count()` and `neighbor(cell, direction)`, which takes the place of the 4x4 `Direction.step_from`. |
+| `ShapedBoard.of(shape, tiles)` | Makes a board of N cells from 0 to N-1, row by row. Otherwise returns none. |
+| `ShapedBoard.solved(shape)` | Has the tiles in order, and the blank last. |
+| `ShapedBoard.from_board(board)` | Converts a 4x4 `Board`, to compare it with these or add it to their heap. |
+| `ShapedHeap.for_shape(shape, capacity)` | Makes a heap of up to 2^32 boards, at a little over N + 1 bytes each. This is all the memory that it ever takes. Any heap tells its `shape()`. |
+
+There are two types of board so that a 4x4 `Board` can stay a plain 8 bytes. A `ShapedBoard` owns a list,
+so its `moved` and its heap's `board(link)` allocate. In a hot loop, use `tile` and `blank` through the
+link. Code for both kinds of heap takes a `HeapOf<S>`, where `S: Storage`, as demo/solver.stet does.
 
 ## Several heaps
 You can have any number of heaps, at once or one after another. **A link is live only in the heap that
@@ -85,7 +114,8 @@ fn main() {
 
 ## The demo
 demo/ finds a shortest solution by IDA*. Give it sixteen tiles, or none for this sample, which takes
-about 3 seconds. A harder board can take far longer.
+about 3 seconds. A harder board can take far longer. For another shape, put its rows and columns before
+the tiles, as in `tmp/solve 2x3 4 5 0 1 2 3`.
 
 ```text
 $ stet build demo/main.stet -o tmp/solve && tmp/solve
@@ -116,12 +146,24 @@ proportion to the capacity. The average doesn't depend on it.
 A packed board is only 8 bytes, so what an avoided copy saves is mostly a slot and the sweeping of it.
 If your search never stores boards, plain `Board` values need no heap at all.
 
+On a larger board, a move in place pays. These are by `bench/shapes.stet 5 16`.
+
+| A move | 5x5 | 16x16 |
+|-|-|-|
+| In place | 5 ns | 5 ns |
+| Copied, in a heap of 2, with its `duplicate` and `drop` | 9 ns | 15 ns |
+| Copied, in a heap of a million, with its `duplicate` and its share of the sweeps | 17 ns | 34 ns |
+| Peak memory, with that heap | 26 MB | 257 MB |
+
 ## What's proved, and what's tested
-**Proved over any run.** proved.stet starts from a new heap of any capacity, and adds, duplicates,
-moves, drops, loses and sweeps links in any order. After every step:
+**Proved over any run.** proved.stet starts from a new heap of either kind, and of any shape and
+capacity. It adds, reads, duplicates, moves, drops, loses and sweeps links in any order. After every
+step:
 - A unique link is the only live link to its board.
 - Each link that's still held, and that no sweep left out, is live, and its slot isn't free.
-- Every holder sees the board that it would if every move copied.
+- Every holder sees the board that it would if every move copied, whether by `board`, `tile` or `blank`.
+  So nothing that's done through one link shows or changes any part of another's board.
+- The heap keeps its shape, and every holder's board has that shape.
 - `free_count` is the number of free slots, and each of them can be handed out just once.
 - A link that a sweep left out is never live again.
 - If the step was a sweep, every slot that no kept link reaches is free.
@@ -129,19 +171,26 @@ moves, drops, loses and sweeps links in any order. After every step:
 None of those steps panics until the number of sweeps times the capacity reaches about 2^62, or one of
 the counters about 2^63.
 
-**Proved of each call that doesn't panic.**
-- `Board.of` accepts just the lists that have 0 to 15 once each, and its board has those tiles.
-- `Board.moved` exchanges the blank with its neighbor, leaves the other tiles, and returns none just
-  at the edge.
-- `add` and `move` fail just when there's no room or the move is off the board, and then change nothing.
+**Proved of boards, of both types.**
+- `Shape.of` accepts just 2 to 16 rows and columns. A cell's neighbor is one row or one column away, and
+  there's none just at the edge, so a move never wraps round.
+- Every board has each of its shape's tiles once, and `blank` is the cell that has 0.
+- `of` accepts just the lists that have those tiles once each, and its board has that shape and those
+  tiles. `from_board` keeps the tiles, and `ShapedBoard.solved` has them in order.
+- `moved` keeps the shape, exchanges the blank with its neighbor, leaves the other tiles, and returns
+  none just at the edge.
+
+**Proved of each call of a heap that doesn't panic.**
+- `add` and `move` fail just when the board is of another shape, the move is off the board or there's no
+  room, and then change nothing. They say `:full` only if neither of the other two applies.
 - `add` and `move` leave their link unique. `duplicate` leaves two shared links to the same slot.
 - `add` and a move through a shared link each take one free slot, and free none. A move through a
   unique link takes none. `move` counts each kind.
 - `drop` frees a unique link's slot and no other, and changes no board.
 - `sweep` leaves the bit of each link that it keeps as it was. Only a sweep changes which links are live.
-- `add`, `move`, `drop` and `sweep` don't allocate memory.
-- `BoardHeap.new` starts each heap at a number of its own from `Random.below(2^62)`. For any link and any
-  number of sweeps, at most `capacity` of those starts make `is_live` true.
+- `add`, `tile`, `blank`, `move`, `drop` and `sweep` don't allocate memory.
+- `new` and `for_shape` start each heap at a number of its own from `Random.below(2^62)`. For any link and
+  any number of sweeps, at most `capacity` of those starts make `is_live` true.
 
 **Where the proofs stop.**
 - A run is of a heap that's only given its own links. It's proved for every start, so no draw can make a
@@ -149,6 +198,8 @@ the counters about 2^63.
 - That a heap refuses another's link isn't proved, since it's only very likely. The odds are worked out
   by hand, from the proved count of starts and the marker's check below. They assume that `Random`'s
   numbers are uniform and independent.
+- What's proved of a board's calls is for those that return. That `of`, `solved` and `from_board` don't
+  panic is only tested.
 - The proofs rely on the compiler to stop you from copying a link, forging one, using one after `drop`, or
   exchanging two sweeps' markers. test/misuse.sh tests that it does.
 - What `sweep_with` keeps is proved for a closure that calls `keep` on any of the live links, in any
@@ -157,15 +208,19 @@ the counters about 2^63.
 **Checked at run time.** A heap panics if you read, duplicate, move, drop or keep a link that it has
 retired or, within the odds above, that it didn't make. A marker accepts just the addresses that are live
 before its sweep or after it. A heap also panics if it runs out of addresses, or a counter overflows.
+A heap or a board panics if you ask for a cell that the board doesn't have.
 
 **Only tested.**
-- `Board.solved` has the tiles in order, boards with the same tiles are equal, and a board prints as
-  four rows.
+- `Board.solved` has the tiles in order. Boards are equal, and the same in a set, just when their shapes
+  and tiles are. A board prints a row to a line.
 - The counters' totals over a run. Generated runs are compared, after each step, with a model that
-  keeps lists of tiles and always copies.
+  keeps lists of tiles and always copies. So is a long run at each of the 225 shapes.
 - Each call refuses another heap's link. Generated runs use, sweep and replace three heaps, and ask
   every heap about every link after each step.
 - This page's examples run in a new project, with the grant that it shows.
 - The two searches above give the answers that they gave before the heap was tuned.
-- The demo's solutions are shortest, against a breadth-first search and three of Korf's published
-  boards, and it refuses a board that can't be solved.
+- The demo's solutions are shortest, against breadth-first searches of several shapes and three of Korf's
+  published boards, and it refuses a board that can't be solved.
+
+**Neither proved nor tested.** `tile`, `blank` and a move in place touch a few bytes and have no loop, so
+they do no more work on a larger board. The time of that move and the size of a slot are only measured.
