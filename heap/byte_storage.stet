@@ -27,12 +27,7 @@ pub fn new(shape: Shape, size: SlotCount) -> ByteStorage {
 
   solved = ShapedBoard.solved(shape)
   var tiles = List.filled(size * shape.cell_count(), u8(0))
-  for slot in 0..size {
-    invariant tiles.size == size * shape.cell_count()
-    invariant every earlier in 0..slot { is_in_slot(tiles, earlier, bytes_of(solved)) }
-
-    write(edit tiles, slot, bytes_of(solved))
-  }
+  for slot in 0..size { write(edit tiles, slot, bytes_of(solved)) }
 
   ByteStorage {
     layout: shape,
@@ -99,7 +94,8 @@ pub ByteStorage is Storage {
     if from != to { @tiles.copy_items(from * count, start, count) }
     @tiles[start..start + count].swap(blank, target)
     @values = proof_only(@values.with_item_at(to, with_blank_in(@values[from], target)))
-    prove is_in_slot(@tiles, to, bytes_of(@values[to]))
+
+    // So other_slots_stay applies to every other board.
     prove differs_only_in(@tiles, old @tiles, to, count)
   }
 
@@ -145,5 +141,6 @@ proof fn other_slots_stay(
 
   claim is_in_slot(after, other, board)
 
+  // One of the two slots ends before the other begins.
   prove other * count + count <= changed * count or changed * count + count <= other * count
 }
