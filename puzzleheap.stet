@@ -168,7 +168,7 @@ pub fn HeapOf.is_live(self, link: Link) -> Bool {
 
   claim result == (highest_start - @capacity() < @start() <= highest_start)
 
-  0 <= link.address() - @first_address < @capacity()
+  @storage.has_slot(link.address() - @first_address)
 }
 
 // Stores a board, and returns a unique link to it.

@@ -55,6 +55,8 @@ pub ByteStorage is Storage {
 
   fn shape(self) -> Shape { @layout }
 
+  fn has_slot(self, slot: Int) -> Bool { @blanks.get(slot) is not none }
+
   fn board(self, slot: Size) -> ShapedBoard {
     claim never panics
     claim result == @values[slot]

@@ -17,6 +17,8 @@ pub PackedStorage is Storage {
 
   fn shape(self) -> Shape { Shape.four_by_four() }
 
+  fn has_slot(self, slot: Int) -> Bool { @slots.get(slot) is not none }
+
   fn board(self, slot: Size) -> Board { @slots[slot] }
 
   fn tile(self, slot: Size, cell: Int) -> ShapedTile { @slots[slot].tile(cell) }

@@ -13,6 +13,10 @@ pub trait Storage: Owned {
   size(self) -> Size uses nothing
   shape(self) -> Shape uses nothing
 
+  // Whether 0 <= slot < size. The storage asks its own list, since that takes one comparison, and
+  // the compiler then needs no other to index it.
+  has_slot(self, slot: Int) -> Bool uses nothing
+
   board(self, slot: Size) -> Self.Board uses nothing
     proved require slot < @size()
 
