@@ -109,6 +109,8 @@ pub fn FreeSlots.end_sweep(edit self, take kept: SlotSet) -> Size {
 // word to look in. This and spill are simd, which also keeps them from being inlined in a caller's
 // loop. They're given single fields, so that the loop can keep the others in registers.
 simd fn refill(edit stack: [u32], edit words: [u64], first_word: Size) -> (Size, Size) {
+  proved require words.size <= 1 << 26  // So each slot's number fits a u32.
+
   // The stack has room for a batch and the rest of its last word, or else for every slot.
   proved require stack.size >= batch_size + 64
     or every slot in stack.size..64 * words.size { not is_clear(words, slot) }
