@@ -1,3 +1,5 @@
+import sim
+import tasks
 import ./plain
 
 const in_order: List<Int> = [1, 2, 3, 4, 5, 6, 7, 8, 9, 10, 11, 12, 13, 14, 15, 0]
@@ -7,6 +9,12 @@ expect Board.of(in_order) == Board.solved()
 test "a board prints as four rows" {
   board = Board.solved().moved(:up) else panic("the blank is in the bottom row")
   expect "{board}" == " 1  2  3  4\n 5  6  7  8\n 9 10 11  .\n13 14 15 12"
+}
+
+test "asking for a cell that a board doesn't have panics" {
+  cell: Int = each(-1, 16, 256, Int.max_value())
+  sim.allow_panics(1)
+  expect tasks.isolated(() => Board.solved().tile(cell)) fails tasks.StopReport { .. }
 }
 
 test "a board needs sixteen tiles" {
