@@ -1,6 +1,10 @@
 # Notes
 
 ## Open questions
+- May a program that gives `BoardHeap` a trait of its own need an edit? The ticket allows none, but the
+  line `BoardHeap is MyTrait` no longer compiles. `BoardHeap` now names one kind of a generic heap, and
+  Stet takes no such line for that. README.md gives the edit. The cure is to make it a type of its own
+  again, which means keeping two copies of the heap's calls and their claims.
 - May the boards of other shapes be a second type? They are, as `ShapedBoard`. One type for every shape
   couldn't stay a plain 8 bytes, so today's programs that keep boards in a list or a set would take more
   memory. The price is that a `Board` has to be converted, by `ShapedBoard.from_board`, before it's

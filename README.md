@@ -78,6 +78,10 @@ There are two types of board so that a 4x4 `Board` can stay a plain 8 bytes. A `
 so its `moved` and its heap's `board(link)` allocate. In a hot loop, use `tile` and `blank` through the
 link. Code for both kinds of heap takes a `HeapOf<S>`, where `S: Storage`, as demo/solver.stet does.
 
+`BoardHeap` and `ShapedHeap` are aliases, so `BoardHeap is MyTrait` doesn't compile, though it did before
+there were shapes. Write `HeapOf<S: Storage> is MyTrait`. If the trait needs one type of board, give it
+to a record of your own that holds the heap.
+
 ## Several heaps
 You can have any number of heaps, at once or one after another. **A link is live only in the heap that
 made it.** Any other heap treats it as retired: `is_live` is false, and reading, duplicating, moving or
@@ -150,9 +154,9 @@ On a larger board, a move in place pays. These are by `bench/shapes.stet 5 16`.
 
 | A move | 5x5 | 16x16 |
 |-|-|-|
-| In place | 5 ns | 5 ns |
-| Copied, in a heap of 2, with its `duplicate` and `drop` | 9 ns | 15 ns |
-| Copied, in a heap of a million, with its `duplicate` and its share of the sweeps | 17 ns | 34 ns |
+| In place | 3 ns | 3 ns |
+| Copied, in a heap of 2, with its `duplicate` and `drop` | 6 ns | 10 ns |
+| Copied, in a heap of a million, with its `duplicate` and its share of the sweeps | 11 ns | 30 ns |
 | Peak memory, with that heap | 26 MB | 257 MB |
 
 ## What's proved, and what's tested
