@@ -193,7 +193,6 @@ the counters about 2^63.
 - `drop` frees a unique link's slot and no other, and changes no board.
 - `sweep` leaves the bit of each link that it keeps as it was. Only a sweep changes which links are live.
 - `add`, `tile`, `blank`, `move`, `drop` and `sweep` don't allocate memory.
-- `tile`, `blank` and a move through a unique link run no loop, at any shape.
 - `new` and `for_shape` start each heap at a number of its own from `Random.below(2^62)`. For any link and
   any number of sweeps, at most `capacity` of those starts make `is_live` true.
 
@@ -227,5 +226,5 @@ A heap or a board panics if you ask for a cell that the board doesn't have.
 - The demo's solutions are shortest, against breadth-first searches of several shapes and three of Korf's
   published boards, and it refuses a board that can't be solved.
 
-**Only measured.** The prover's count of work leaves out a block copy as small as a board. So the times
-above are all that shows that a move in place makes none. The size of a slot is only measured too.
+**Neither proved nor tested.** `tile`, `blank` and a move in place touch a few bytes and have no loop, so
+they do no more work on a larger board. The time of that move and the size of a slot are only measured.

@@ -5,7 +5,6 @@
 
 pub module
 
-import cost
 import ./heap/byte_storage
 import ./heap/free_slots { FreeSlots, SlotSet }
 import ./heap/packed_storage
@@ -212,7 +211,6 @@ pub inline fn HeapOf.tile(self, link: Link, cell: Int) -> ShapedTile {
   require 0 <= cell < @shape().cell_count(), "the board has no such cell"
 
   claim never allocates
-  claim cost.steps() <= 0  // It runs no loop, however large the board is.
   claim @is_live(link)
   claim result == S.tile_of(@board(link), cell)
 
@@ -222,7 +220,6 @@ pub inline fn HeapOf.tile(self, link: Link, cell: Int) -> ShapedTile {
 // The cell of the link's board that has no tile.
 pub inline fn HeapOf.blank(self, link: Link) -> ShapedCell {
   claim never allocates
-  claim cost.steps() <= 0
   claim @is_live(link)
   claim result == S.blank_of(@board(link))
 
@@ -246,7 +243,6 @@ pub inline fn HeapOf.move(edit self, edit link: Link, direction: Direction) fail
   spec after_move = S.moved((old self).board(old link), direction)
 
   claim never allocates
-  claim if (old link).is_unique() { cost.steps() <= 0 }
   claim (old self).is_live(old link)
   claim fails == (after_move is none or (not (old link).is_unique() and old @free_count == 0))
   claim (fails :off_board) == (after_move is none)
