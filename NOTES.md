@@ -1,14 +1,10 @@
 # Notes
 
 ## Open questions
-- May a program that gives `BoardHeap` a trait of its own need an edit? The ticket allows none, but the
-  line `BoardHeap is MyTrait` no longer compiles. `BoardHeap` now names one kind of a generic heap, and
-  Stet takes no such line for that. README.md gives the edit. The cure is to make it a type of its own
-  again, which means keeping two copies of the heap's calls and their claims.
-- May the boards of other shapes be a second type? They are, as `ShapedBoard`. One type for every shape
-  couldn't stay a plain 8 bytes, so today's programs that keep boards in a list or a set would take more
-  memory. The price is that a `Board` has to be converted, by `ShapedBoard.from_board`, before it's
-  compared with a `ShapedBoard` or added to a heap that was made for a shape.
+- May emptying panic once a heap has run out of addresses, as a sweep does? The ticket says that it's
+  never refused, but rule 4 needs new addresses each time, or an old link would reach the next puzzle's
+  boards. So there it panics. A heap of a million lasts for over 4 trillion sweeps and emptyings, and the
+  largest for about a billion.
 
 ## Rules that must always hold
 1. If my link is marked unique, nobody else has a live link to my board.
@@ -25,6 +21,9 @@
    that shape, and never wraps round an edge.
 10. A heap holds only boards of its own shape, and nothing done through one link shows or changes any
     part of another board.
+11. A search in an emptied heap gets the same boards, refusals and counts as in a new heap of that shape
+    and capacity, whatever the heap was used for before.
+12. Emptying one heap changes nothing in any other.
 
 Each rule holds for every shape.
 
@@ -34,10 +33,11 @@ million, at any capacity, for each use of a wrong link.
 ## Other rules
 - A sweep leaves each link's bit as it was, so the last link to a shared board stays shared until
   it's moved.
-- A link that goes out of scope without `drop` holds its slot until the next sweep.
+- A link that goes out of scope without `drop` holds its slot until the heap is next swept or emptied.
+- Emptying a heap retires every link to it, even one that I still hold, like a sweep that keeps none.
 - Dropping a retired link, or passing one to a sweep, panics like any other use of it.
-- A heap panics when it runs out of addresses. Its sweeps times its capacity are then between about
-  2^62 and 2^63, and just where differs from run to run.
+- A heap panics when it runs out of addresses. All the sweeps and emptyings since it was made, times its
+  capacity, are then between about 2^62 and 2^63, and just where differs from run to run.
 - A sweep's closure can sweep another heap, but one that exchanges the two markers doesn't compile.
 - A move that's off the board is refused as `:off_board`, even if the heap is also full.
 - `Board.of` and `ShapedBoard.of` accept boards that can't be solved. The demo prints such a board, and
