@@ -70,16 +70,16 @@ type FirstAddress = Int where 0 <= it <= Int.max_value() - (1 << 32)
 
 // A heap starts at one of this many addresses, at random, so that another heap's links almost never
 // fall among its own. A marker accepts the most addresses, up to 2^33, which makes the odds 1 in
-// 2^29 at worst. The other half of the addresses are left for sweeps.
+// 2^29 at worst. The other half of the addresses are left for sweeps and emptyings.
 const start_count = 1 << 62
 
 // The type is unique, because a link would be live in both copies of a heap.
 pub unique type HeapOf<S: Storage> {
   storage: S,
 
-  // A board's address is this plus its slot. Each sweep moves on to addresses that have never been
-  // used, so a link that it wasn't shown can't be mistaken for a live one. That uses up one address
-  // for each slot swept, so 2^62 of them last for a billion sweeps of the largest heap.
+  // A board's address is this plus its slot. Each sweep or emptying moves on to addresses that have
+  // never been used, so a link that it didn't keep can't be mistaken for a live one. That uses up
+  // one address for each slot, so 2^62 of them last the largest heap a billion times.
   first_address: FirstAddress,
 
   free_slots: FreeSlots,
@@ -100,19 +100,19 @@ pub unique type HeapOf<S: Storage> {
   claim every pub method except [drop] {
     if (old self).is_sound() { @is_sound() }
   }
-  // Only a sweep changes which links are live, or which slot one leads to.
-  claim every pub method except [sweep, sweep_with] {
+  // Only a sweep or an emptying changes which links are live, or which slot one leads to.
+  claim every pub method except [sweep, sweep_with, make_empty] {
     every other: Link {
       @is_live(other) == (old self).is_live(other) and @slot(other) == (old self).slot(other)
     }
   }
-  // Only a sweep uses up addresses, and just one for each slot.
-  claim every pub method {
+  // Apart from emptying, only a sweep uses up addresses, and just one for each slot.
+  claim every pub method except [make_empty] {
     @first_address
       == old @first_address + if @sweep_count == old @sweep_count { 0 } else { @capacity() }
   }
   // So its addresses follow from where it started and how often it has been swept.
-  claim every pub method { @start() == (old self).start() }
+  claim every pub method except [make_empty] { @start() == (old self).start() }
   // A retired link never comes back.
   claim every pub method {
     every other: Link {
@@ -160,8 +160,9 @@ pub fn HeapOf.capacity(self) -> Size { @storage.size() }
 // The shape of every board in the heap.
 pub fn HeapOf.shape(self) -> Shape { @storage.shape() }
 
-// Whether this heap made the link, and every sweep since has kept it. Using a link that isn't live
-// is a bug in the caller, and panics. Another heap's link passes less than one time in a billion.
+// Whether this heap made the link, hasn't been emptied since, and has kept it in every sweep. Using
+// a link that isn't live is a bug in the caller, and panics. Another heap's link passes less than
+// one time in a billion.
 pub fn HeapOf.is_live(self, link: Link) -> Bool {
   // Given a link and a number of sweeps, only one start for each slot makes the link live.
   spec highest_start = link.address() - @sweep_count * @capacity()
@@ -379,6 +380,32 @@ pub fn HeapOf.sweep_with(edit self, keep_live_links: fn(edit Marker)) {
   @sweep_count += 1
 }
 
+// Leaves the heap as good as new, with every slot free and each count at 0. All of its links stop
+// being live. It doesn't use Random, so a parallel job can call it.
+pub fn HeapOf.make_empty(edit self) uses nothing {
+  claim never allocates
+  claim @is_sound() and @free_count == @capacity()
+  claim every slot in 0..@capacity() { @is_free(slot) }
+  claim @moves_in_place == 0 and @moves_copied == 0 and @sweep_count == 0
+
+  // No link that's still held can reach the next puzzle's boards.
+  claim every other: Link {
+    if (old self).is_live(other) { @is_retired(other) }
+  }
+
+  // It uses up as many addresses as a sweep. So how far its start moves doesn't depend on where
+  // that was, and another heap's link is no likelier to get through than before.
+  claim @first_address == old @first_address + @capacity()
+  claim @start() == (old self).start() + (old @sweep_count + 1) * @capacity()
+
+  @first_address += @capacity()
+  @free_slots.free_all()
+  @free_count = @capacity()
+  @moves_in_place = 0
+  @moves_copied = 0
+  @sweep_count = 0
+}
+
 // Records which links a sweep has to keep.
 pub unique type Marker {
   // This borrow ties the marker to its sweep. Without it, a closure could exchange the markers of
@@ -433,7 +460,7 @@ fn HeapOf.slot_of(self, link: Link) -> Int {
 // The board in each slot, whether or not it's free.
 spec fn HeapOf.boards(self) -> [S.Board] { @storage.boards() }
 
-// The first address that the heap had when it was new.
+// The first address that the heap had when it was new, or was last emptied.
 spec fn HeapOf.start(self) -> Int { @first_address - @sweep_count * @capacity() }
 
 internal spec fn HeapOf.slot(self, link: Link) -> Int { link.address() - @first_address }

@@ -180,6 +180,22 @@ test "a heap that runs out of addresses panics, and doesn't use old ones again" 
   expect tasks.isolated(() => sweep_near_last_address(3)) fails tasks.StopReport { .. }
 }
 
+// Empties a heap that has addresses left for two more emptyings.
+fn empty_near_last_address(count: Size) {
+  var heap = BoardHeap.new(3)
+  heap.first_address = Int.max_value() - (1 << 32) - 2 * 3
+  link = heap.add(solved)
+  for _ in 0..count { heap.make_empty() }
+  expect heap.free_count == 3 and not heap.is_live(link)
+}
+
+test "emptying doesn't use old addresses again either, and panics when they run out" {
+  empty_near_last_address(2)
+
+  sim.allow_panics(1)
+  expect tasks.isolated(() => empty_near_last_address(3)) fails tasks.StopReport { .. }
+}
+
 fn drop_in_another_heap() {
   var maker = BoardHeap.new(1), empty = BoardHeap.new(1)
   empty.first_address = maker.first_address

@@ -79,15 +79,24 @@ pub inline fn FreeSlots.push(edit self, slot: u32) {
   @stack_count += 1
 }
 
+// Frees every slot, so that they're handed out just as they were when this was new.
+pub fn FreeSlots.free_all(edit self) {
+  claim @capacity() == (old self).capacity() and @holds_each_once()
+  claim every slot in 0..@capacity() { @has(slot) }
+  claim @count() == @capacity()
+
+  @stack_count = 0
+  @next_word = 0
+  clear(edit @taken.words, @taken.capacity)
+}
+
 // Lends out the bitmap as an empty set, so that a sweep needs no memory of its own. Nothing else
 // can be called until end_sweep has it back.
 pub fn FreeSlots.begin_sweep(edit self) -> SlotSet {
   claim result.capacity == (old self).capacity()
   claim every slot in 0..result.capacity { not result.has(slot) }
 
-  @stack_count = 0
-  @next_word = 0
-  clear(edit @taken.words, @taken.capacity)
+  @free_all()
   replace(edit @taken, SlotSet { capacity: 0, words: [] })
 }
 

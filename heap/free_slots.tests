@@ -38,8 +38,17 @@ test "a sweep frees just the slots that it didn't keep" {
   expect pop_many(edit free, expected.size) == expected
 }
 
+test "after all are freed at once, every slot is handed out once, lowest first" {
+  (capacity, pushed_count) = (each(capacities), each(0, 1, 2500))
+  var free = FreeSlots.new(capacity)
+  for slot in pop_many(edit free, capacity).first_items(pushed_count) { free.push(slot) }
+
+  free.free_all()
+  expect pop_many(edit free, capacity) == slots_below(capacity)
+}
+
 // Each step is a run of up to 2,040 calls, which is enough to overflow the stack.
-type Step = pop(u8) | push(u8) | sweep
+type Step = pop(u8) | push(u8) | sweep | free_all
 
 test "no slot in use is handed out, and none is lost" (steps: [Step; 8], spare: u8, seed: u64) {
   capacity = 2000 + Int(spare)
@@ -55,6 +64,10 @@ test "no slot in use is handed out, and none is lost" (steps: [Step; 8], spare: 
         var kept = free.begin_sweep()
         for slot in in_use { kept.add(slot) }
         expect free.end_sweep(kept) == capacity - in_use.size
+      }
+      :free_all => {
+        in_use.clear()
+        free.free_all()
       }
     }
   }
