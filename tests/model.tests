@@ -19,6 +19,7 @@ type Step =
   | lose(u8)  // The link goes away without the heap being told.
   | sweep
   | sweep_without(u8)  // The caller still has the link, but leaves it out.
+  | make_empty         // The caller still has all of its links.
 
 // Each holder has its own tiles. Holders with the same board_id should be sharing a slot.
 data Holder { tiles: List<Int>, board_id: Int, is_unique: Bool }
@@ -58,6 +59,7 @@ type World<S: Modeled> {
   next_id: Int = 0,
   moves_in_place: Int = 0,
   moves_copied: Int = 0,
+  sweep_count: Int = 0,
 }
 
 fn World.new(capacity: Capacity, shape: Shape = Shape.four_by_four()) -> World<S> {
@@ -125,6 +127,16 @@ fn World.remove(edit self, at: Int) -> Link {
 fn World.sweep(edit self) {
   @heap.sweep(edit @links)
   @stored_ids = Set.of(@holders.map(holder => holder.board_id))
+  @sweep_count += 1
+}
+
+// Nothing of the model is carried over, so from here on the heap has to act as a new one does.
+fn World.make_empty(edit self) {
+  World { heap, links, retired, .. } = replace(edit self, World<S>.new(@capacity, @shape))
+  @heap = heap
+  @heap.make_empty()
+  @retired = retired
+  @retired.append(links)
 }
 
 fn World.pick(self, pick: u8) -> Int? {
@@ -144,6 +156,7 @@ fn World.take_step(edit self, step: Step) {
       @retired.push(link)
       @sweep()
     }
+    :make_empty => @make_empty()
   }
 
   @compare()
@@ -164,6 +177,8 @@ fn World.compare(self) {
   expect @retired.all(link => not @heap.is_live(link))
   expect @heap.free_count == @capacity - @stored_ids.size
   expect @heap.moves_in_place == @moves_in_place and @heap.moves_copied == @moves_copied
+  expect @heap.sweep_count == @sweep_count
+  expect @heap.capacity() == @capacity and @heap.shape() == @shape
 }
 
 // Overwrites every free slot, which would show if a board that's still held had been freed.
@@ -220,6 +235,34 @@ test "a heap of each shape agrees with the model through a long run" {
   world.take_random_steps(500, u64(16 * rows + columns))
   world.fill_up()
   expect world.moves_in_place > 0 and world.moves_copied > 0
+}
+
+// What a caller can see of a heap and its links. The model has checked each refusal.
+fn World.outcome(self) -> (List<List<Int>>, List<Bool>, [Int; 4]) {
+  (
+    @links.map(link => S.tiles_of(@heap.board(link))),
+    @links.map(link => link.is_unique()),
+    [@heap.free_count, @heap.moves_in_place, @heap.moves_copied, @heap.sweep_count],
+  )
+}
+
+fn compare_emptied_with_new<S: Modeled>(capacity: Capacity, shape: Shape) {
+  var reused = World<S>.new(capacity, shape)
+  for seed in 0..4 {
+    var fresh = World<S>.new(capacity, shape)
+    fresh.take_random_steps(300, u64(seed))
+    reused.take_random_steps(300, u64(seed))
+    expect reused.outcome() == fresh.outcome()
+
+    if seed % 2 == 0 { reused.fill_up() }
+    reused.take_step(:make_empty)
+  }
+}
+
+test "each of several long runs ends in an emptied heap as it does in a new one" {
+  capacity = each(0, 1, 7, 64, 65)
+  compare_emptied_with_new<PackedStorage>(capacity, Shape.four_by_four())
+  compare_emptied_with_new<ByteStorage>(capacity, plain.shape_of(3, 5))
 }
 
 // Dropping this many links in a row overflows the heap's stack of free slots.
