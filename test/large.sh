@@ -9,3 +9,7 @@ timeout 60 tmp/bench-test 16777216
 # Makes 180 million more at each of 5x5 and 16x16, in heaps of up to a million boards.
 stet build bench/shapes.stet -o tmp/shapes-test
 timeout 60 tmp/shapes-test 5 16
+
+# Empties a heap of a million 16x16 boards 10,000 times, and fills it again.
+stet build bench/emptying.stet -o tmp/emptying-test
+timeout 60 tmp/emptying-test 1000000
