@@ -16,13 +16,14 @@ pub type Step<B> =
   | sweep
   | sweep_with(Size, List<Size>)  // It keeps this many of the first links, in this order.
   | swap(Size, Size)              // This lets any of the links be the first ones.
+  | make_empty
 
 // A heap, and every live link to it.
 pub type World<S: Storage> {
   heap: HeapOf<S>,
   links: List<Link> = [],
 
-  // The links that a sweep left out, which their holders still have.
+  // The links that a sweep left out or an emptying retired, which their holders still have.
   retired: List<Link> = [],
 
   // What each link's holder would have if every move copied. These are never read from the heap.
@@ -41,7 +42,7 @@ pub type World<S: Storage> {
   claim every at, link in @links { @heap.board(link) == @copies[at] }
   // Every holder's board has the heap's shape.
   claim every link in @links { S.shape_of(@heap.board(link)) == @heap.shape() }
-  // A link that a sweep left out is never live again.
+  // A link that a sweep left out, or that's from before an emptying, is never live again.
   claim every link in @retired { @heap.is_retired(link) and not @heap.is_live(link) }
 
 // The result is a World, so it has to meet the claims above, whatever the steps are.
@@ -98,6 +99,7 @@ fn World.take_step(edit self, step: Step<S.Board>) {
       @sweep_with(count, order)
     }
     :swap(a, b) => if a < @links.size and b < @links.size { @swap(a, b) }
+    :make_empty => @make_empty()
   }
 }
 
@@ -202,6 +204,15 @@ fn World.swap(edit self, a: Size, b: Size) {
 
   @links.swap(a, b)
   @copies.swap(a, b)
+}
+
+// Every holder keeps its link, which is the worst case for the next puzzle.
+fn World.make_empty(edit self) {
+  claim @wastes_no_slot()
+
+  @heap.make_empty()
+  @retired.append(@links.split_off(0))
+  @copies.clear()
 }
 
 // Whether the order has just the numbers below count. It may repeat them.

@@ -38,3 +38,11 @@ test "a run of another shape takes every kind of step" {
   expect world.heap.moves_in_place == 1 and world.heap.moves_copied == 1
   expect world.heap.sweep_count == 2 and world.heap.free_count == 3
 }
+
+test "a run goes on after its heap is emptied" {
+  steps = every_kind_of_step(Board.solved())
+  world = run(4, steps + [:make_empty] + steps)
+  expect world.links.size == 1 and world.retired.size == 3
+  expect world.heap.moves_in_place == 1 and world.heap.moves_copied == 1
+  expect world.heap.sweep_count == 2 and world.heap.free_count == 3
+}
