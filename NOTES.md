@@ -3,8 +3,8 @@
 ## Open questions
 - May emptying panic once a heap has run out of addresses, as a sweep does? The ticket says that it's
   never refused, but rule 4 needs new addresses each time, or an old link would reach the next puzzle's
-  boards. So there it panics. A heap of a million lasts for over 4 trillion sweeps and emptyings, and the
-  largest for about a billion.
+  boards. So there it panics. A heap of a million lasts for over 4 trillion sweeps and emptyings, which is
+  about five months of doing nothing but empty it. The largest lasts for about a billion.
 
 ## Rules that must always hold
 1. If my link is marked unique, nobody else has a live link to my board.

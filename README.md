@@ -43,6 +43,7 @@ fn main() {
 | `drop(link)` | Uses up a link, and frees its slot if it's unique. |
 | `sweep(edit links)` | Frees every board that these links don't reach. It takes time in proportion to the capacity plus the links. |
 | `sweep_with(closure)` | The same, for links that aren't in one list. |
+| `make_empty()` | Frees every board, retires every link and sets each count to 0, for the next puzzle. |
 
 The heap never sweeps by itself, since only you know your live links. After `:full`, sweep and try
 again. It counts `moves_in_place`, `moves_copied` and `sweep_count`.
@@ -82,6 +83,34 @@ link. Code for both kinds of heap takes a `HeapOf<S>`, where `S: Storage`, as de
 there were shapes. Write `HeapOf<S: Storage> is MyTrait`. If the trait needs one type of board, give it
 to a record of your own that holds the heap.
 
+## One heap for several puzzles
+`make_empty()` leaves a heap of either kind as good as new, and is far quicker than making another. The
+heap keeps its shape and capacity, every slot is free, and its three counts are 0. This prints each
+puzzle's own counts:
+
+```stet
+import local/puzzleheap { Board, BoardHeap, Direction }
+
+const puzzles: List<List<Direction>> = [[:up, :left, :down], [:left, :up]]
+
+fn main() {
+  var heap = BoardHeap.new(100)
+  for moves in puzzles {
+    heap.make_empty()
+    var start = heap.add(Board.solved()), link = heap.duplicate(edit start)
+    for direction in moves { heap.move(edit link, direction) }
+    Console.print("{heap.moves_in_place} in place, {heap.moves_copied} copied, {heap.free_count} free")
+  }
+}
+```
+
+You needn't drop your links first. Any that you still hold are retired, so **read the boards and counts
+that you want before you empty the heap.** Emptying is never refused, takes no memory and no longer than
+a sweep, and works inside a parallel job.
+
+If a trait of yours already gives a heap a `make_empty`, rename it, since `heap.make_empty()` now calls
+this one.
+
 ## Several heaps
 You can have any number of heaps, at once or one after another. **A link is live only in the heap that
 made it.** Any other heap treats it as retired: `is_live` is false, and reading, duplicating, moving or
@@ -90,9 +119,9 @@ dropping it panics, as does passing it to `sweep` or to that heap's marker.
 **The odds.** That refusal rests on chance, since each heap starts its links' addresses at one of 2^62
 places, at random. A wrong link gets through at most `capacity` times in 2^62, or twice that at a
 marker, where `capacity` is that of the heap that it's given to. At the largest capacity that's less
-than **one time in 500 million**, however often either heap has been swept. The odds are for each use,
-so they add up if you keep trying wrong links with `is_live`. One that does get through is taken for
-the heap's own. Chance has no part in how a heap treats its own links.
+than **one time in 500 million**, however often either heap has been swept or emptied. The odds are for
+each use, so they add up if you keep trying wrong links with `is_live`. One that does get through is
+taken for the heap's own. Chance has no part in how a heap treats its own links.
 
 **In your tests,** a fake `Random` that gives two heaps equal or close numbers lets them take each
 other's links. A test with generated inputs gets such numbers by default. If it relies on the refusal,
@@ -147,6 +176,9 @@ By bench/main.stet, a move in place takes about 6 ns, and a sweep about 0.1 ns a
 found in batches, so the odd `add`, `move` or `drop` takes longer than the rest, at worst in
 proportion to the capacity. The average doesn't depend on it.
 
+By `bench/emptying.stet 1000000`, emptying a heap of a million 16x16 boards takes about 3 µs. Its quickest
+sweep takes 10 µs, and making it about 100 ms.
+
 A packed board is only 8 bytes, so what an avoided copy saves is mostly a slot and the sweeping of it.
 If your search never stores boards, plain `Board` values need no heap at all.
 
@@ -161,19 +193,19 @@ On a larger board, a move in place pays. These are by `bench/shapes.stet 5 16`.
 
 ## What's proved, and what's tested
 **Proved over any run.** proved.stet starts from a new heap of either kind, and of any shape and
-capacity. It adds, reads, duplicates, moves, drops, loses and sweeps links in any order. After every
-step:
+capacity. It adds, reads, duplicates, moves, drops, loses and sweeps links, and empties the heap, in any
+order. After every step:
 - A unique link is the only live link to its board.
-- Each link that's still held, and that no sweep left out, is live, and its slot isn't free.
+- Each link that's still held, and that no sweep or emptying has retired, is live, and its slot isn't free.
 - Every holder sees the board that it would if every move copied, whether by `board`, `tile` or `blank`.
   So nothing that's done through one link shows or changes any part of another's board.
 - The heap keeps its shape, and every holder's board has that shape.
 - `free_count` is the number of free slots, and each of them can be handed out just once.
-- A link that a sweep left out is never live again.
+- A link that a sweep left out, or that's from before an emptying, is never live again.
 - If the step was a sweep, every slot that no kept link reaches is free.
 
-None of those steps panics until the number of sweeps times the capacity reaches about 2^62, or one of
-the counters about 2^63.
+None of those steps panics until all the sweeps and emptyings since the heap was made, times its
+capacity, reach about 2^62, or one of the counters about 2^63.
 
 **Proved of boards, of both types.**
 - `Shape.of` accepts just 2 to 16 rows and columns. A cell's neighbor is one row or one column away, and
@@ -191,10 +223,13 @@ the counters about 2^63.
 - `add` and a move through a shared link each take one free slot, and free none. A move through a
   unique link takes none. `move` counts each kind.
 - `drop` frees a unique link's slot and no other, and changes no board.
-- `sweep` leaves the bit of each link that it keeps as it was. Only a sweep changes which links are live.
-- `add`, `tile`, `blank`, `move`, `drop` and `sweep` don't allocate memory.
+- `sweep` leaves the bit of each link that it keeps as it was.
+- `make_empty` keeps the shape and capacity, frees every slot, sets each count to 0, and retires every
+  link that was live. Only it and a sweep change which links are live.
+- `add`, `tile`, `blank`, `move`, `drop`, `sweep` and `make_empty` don't allocate memory.
 - `new` and `for_shape` start each heap at a number of its own from `Random.below(2^62)`. For any link and
-  any number of sweeps, at most `capacity` of those starts make `is_live` true.
+  any number of sweeps, at most `capacity` of those starts make `is_live` true. Emptying moves the start
+  on by a distance that depends only on the capacity and the sweeps, so that count holds afterwards too.
 
 **Where the proofs stop.**
 - A run is of a heap that's only given its own links. It's proved for every start, so no draw can make a
@@ -219,12 +254,15 @@ A heap or a board panics if you ask for a cell that the board doesn't have.
   and tiles are. A board prints a row to a line.
 - The counters' totals over a run. Generated runs are compared, after each step, with a model that
   keeps lists of tiles and always copies. So is a long run at each of the 225 shapes.
-- Each call refuses another heap's link. Generated runs use, sweep and replace three heaps, and ask
-  every heap about every link after each step.
+- A whole search gets the same boards, refusals and counts in an emptied heap as in a new one. In the
+  generated runs, the model starts afresh whenever its heap is emptied.
+- Each call refuses another heap's link, and emptying one heap changes nothing in another. Generated runs
+  use, sweep, empty and replace three heaps, and ask every heap about every link after each step.
 - This page's examples run in a new project, with the grant that it shows.
 - The two searches above give the answers that they gave before the heap was tuned.
 - The demo's solutions are shortest, against breadth-first searches of several shapes and three of Korf's
   published boards, and it refuses a board that can't be solved.
 
 **Neither proved nor tested.** `tile`, `blank` and a move in place touch a few bytes and have no loop, so
-they do no more work on a larger board. The time of that move and the size of a slot are only measured.
+they do no more work on a larger board. The times of that move and of emptying, and the size of a slot,
+are only measured.

@@ -20,7 +20,9 @@ run_example() {
 
 test "$(run_example 1 | tail -n 1)" = "1 copy avoided, 99 slots free"
 test "$(run_example 2)" = "the blank is in cell 9, above tile 10"
-test "$(run_example 3)" = "[0, 1, 2, 3]"
+test "$(run_example 3)" = "2 in place, 1 copied, 98 free
+1 in place, 1 copied, 98 free"
+test "$(run_example 4)" = "[0, 1, 2, 3]"
 
 cat > src/main.stet <<'END'
 import local/puzzleheap { Board, BoardHeap }
