@@ -1,5 +1,70 @@
 # Reviews
 
+## 2027-01-07
+One bug was found. No heap gave a wrong board, refusal or count.
+
+### Bug: a program that moves a board in a `ShapedHeap` can't be released
+**Input.** Follow README.md in a new project, with its example under "Other shapes":
+
+```text
+stet new importer tool empty && cd importer
+stet add PATH/TO/THIS/FOLDER local/puzzleheap
+echo '  may use Random' >> package.stet
+# Put README.md's second example in src/main.stet, as it's written.
+stet release
+```
+
+**The right answer** is `release: passed`, as for README.md's other three examples. SPEC.md asks for a
+package that other programs import, a release is how they ship, and this program has no claim of its own.
+
+**What it did.** It built no release, and `stet prove` failed on the same claim:
+
+```text
+deps/local.puzzleheap/heap/byte_storage.stet:22: not proved: `ByteStorage.make_move` couldn't be proved to preserve it. The search reached its limit where the function ends at line 98.
+  It couldn't prove `is_in_slot(@tiles, slot, bytes_of(board))`.
+release: FAILED: the claim at deps/local.puzzleheap/heap/byte_storage.stet:22 isn't proved.
+```
+
+- All five importers that called a `ShapedHeap`'s `move` failed, and one was a copy of the demo. Two that
+  used a `ShapedHeap` without `move` were released, and so were those with only a `BoardHeap`.
+- `stet prove --thorough` and `--time-limit none` fail there too. `stet prove deps` passes, but the
+  release still fails after it.
+- `stet run` and `stet build` work there, and the example prints the right answer. In this folder,
+  `stet prove`, `stet release` and the demo's release all pass.
+- It also fails at 0da67a2, before `make_empty` was added.
+
+### For the owner to decide
+README.md warns of both of these, so neither is counted as a bug.
+- **May a program's own `make_empty` be replaced with no warning?** I gave `HeapOf<S>` a trait whose
+  `make_empty` sweeps, and called `heap.make_empty()` after one move. At 0da67a2 the heap then had 1 move
+  in place and 1 sweep. Now both are 0, and `stet check` says nothing. A call through the trait still
+  sweeps. The ticket wants older programs to keep their answers, but any new method's name has this risk.
+- **May heaps take each other's links in a caller's generated tests?** In a test with a parameter, two new
+  heaps both drew 0, and one's link was live in the other. So such a test can miss a mixed-up link that
+  panics in the real program. A plain test, and one under `simulate`, found that link not live.
+
+NOTES.md already asks about running out of addresses, which would take months and wasn't tried.
+
+### What was tried
+- 61 million calls from an importer, in optimized code, against a new model that always copies. They
+  covered both kinds of heap, all 225 shapes and capacities from 0 to 600,001, with sweeps and emptyings
+  while links were still held. All agreed, and no retired link came back.
+- Filling, sweeping and emptying 17 million 16x16 boards, and just over 2^31 2x2 boards, twice each. Memory
+  was as README.md says, and emptying was quicker than a sweep. A heap of 2^32 wasn't tried.
+- Four parallel jobs that reuse their heaps. They counted the same moves in place as one after another, and
+  were two to four times as quick.
+- The demo on 4,464 boards of every shape, including every 2x2, 2x3 and 3x2 board. Each answer was checked
+  against a breadth-first search or a known length, and played back. Also about twenty odd arguments.
+- Sets of up to 10 million boards, and about twenty misuses, such as emptying a heap during its sweep or
+  from two jobs, an old link after an emptying, and cells and capacities out of range. Each misuse
+  panicked or didn't compile.
+
+### What the claims permit
+- A `for_shape` that panics above 5 million boards passes every proof. README.md now says that making a
+  heap without a panic is only tested.
+- A `sweep` that skips one link fails at its two invariants. So they are checked, though a passing
+  `stet prove` lists them as "not proved, since this program doesn't build their code".
+
 ## 2027-01-06
 No bug was found in a heap that's only given its own links.
 
