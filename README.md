@@ -193,8 +193,8 @@ On a larger board, a move in place pays. These are by `bench/shapes.stet 5 16`.
 
 ## What's proved, and what's tested
 **Proved over any run.** proved.stet starts from a new heap of either kind, and of any shape and
-capacity. It adds, reads, duplicates, moves, drops, loses and sweeps links, and empties the heap, in any
-order. After every step:
+capacity. It adds boards, sweeps and empties the heap, and reads, duplicates, moves, drops or just forgets
+links, in any order. After every step:
 - A unique link is the only live link to its board.
 - Each link that's still held, and that no sweep or emptying has retired, is live, and its slot isn't free.
 - Every holder sees the board that it would if every move copied, whether by `board`, `tile` or `blank`.
@@ -204,19 +204,19 @@ order. After every step:
 - A link that a sweep left out, or that's from before an emptying, is never live again.
 - If the step was a sweep, every slot that no kept link reaches is free.
 
-None of those steps panics until all the sweeps and emptyings since the heap was made, times its
-capacity, reach about 2^62, or one of the counters about 2^63.
+None of those steps panics until the heap runs out of addresses, or a count reaches about 2^63. It has at
+least about 2^62 addresses, and each sweep or emptying uses up one for each slot.
 
 **Proved of boards, of both types.**
-- `Shape.of` accepts just 2 to 16 rows and columns. A cell's neighbor is one row or one column away, and
-  there's none just at the edge, so a move never wraps round.
+- `Shape.of` accepts just 2 to 16 rows and columns. A cell's neighbor is one row or one column away. It
+  has one in each direction except over an edge, so a move never wraps round.
 - Every board has each of its shape's tiles once, and `blank` is the cell that has 0.
 - `of` accepts just the lists that have those tiles once each, and its board has that shape and those
   tiles. `from_board` keeps the tiles, and `ShapedBoard.solved` has them in order.
-- `moved` keeps the shape, exchanges the blank with its neighbor, leaves the other tiles, and returns
-  none just at the edge.
+- `moved` keeps the shape, exchanges the blank with its neighbor, and leaves the other tiles. It returns
+  none if the blank would go over an edge, and only then.
 
-**Proved of each call of a heap that doesn't panic.**
+**Proved of each call on a heap, unless that call panics.**
 - `add` and `move` fail just when the board is of another shape, the move is off the board or there's no
   room, and then change nothing. They say `:full` only if neither of the other two applies.
 - `add` and `move` leave their link unique. `duplicate` leaves two shared links to the same slot.
@@ -227,18 +227,20 @@ capacity, reach about 2^62, or one of the counters about 2^63.
 - `make_empty` keeps the shape and capacity, frees every slot, sets each count to 0, and retires every
   link that was live. Only it and a sweep change which links are live.
 - `add`, `tile`, `blank`, `move`, `drop`, `sweep` and `make_empty` don't allocate memory.
-- `new` and `for_shape` start each heap at a number of its own from `Random.below(2^62)`. For any link and
-  any number of sweeps, at most `capacity` of those starts make `is_live` true. Emptying moves the start
-  on by a distance that depends only on the capacity and the sweeps, so that count holds afterwards too.
+- Each new heap draws its first address from `Random.below(2^62)`. At most `capacity` of those draws would
+  make it take a given link for live, however often it has been swept or emptied.
 
 **Where the proofs stop.**
-- A run is of a heap that's only given its own links. It's proved for every start, so no draw can make a
-  heap refuse one of them.
+- The proofs pass in this folder, and by `stet prove deps` in your project. But **if your program moves a
+  board in a `ShapedHeap`, its own `stet prove` and `stet release` fail** on one of this package's claims.
+  That's an open bug, which REVIEWS.md describes. `stet run` and `stet build` work.
+- The proved runs give a heap only its own links. They cover every first address, so no draw can make a
+  heap refuse one of those links.
 - That a heap refuses another's link isn't proved, since it's only very likely. The odds are worked out
-  by hand, from the proved count of starts and the marker's check below. They assume that `Random`'s
+  by hand, from the proved count of draws and the marker's check below. They assume that `Random`'s
   numbers are uniform and independent.
-- What's proved of a board's calls is for those that return. That `of`, `solved` and `from_board` don't
-  panic is only tested.
+- That you can make a shape, a board or a heap without a panic is only tested. What's proved of `of`,
+  `solved`, `from_board`, `new` and `for_shape` is what they return.
 - The proofs rely on the compiler to stop you from copying a link, forging one, using one after `drop`, or
   exchanging two sweeps' markers. test/misuse.sh tests that it does.
 - What `sweep_with` keeps is proved for a closure that calls `keep` on any of the live links, in any
@@ -259,7 +261,7 @@ A heap or a board panics if you ask for a cell that the board doesn't have.
 - Each call refuses another heap's link, and emptying one heap changes nothing in another. Generated runs
   use, sweep, empty and replace three heaps, and ask every heap about every link after each step.
 - This page's examples run in a new project, with the grant that it shows.
-- The two searches above give the answers that they gave before the heap was tuned.
+- bench/deep.stet and bench/wide.stet give the answers that they gave before the heap was tuned.
 - The demo's solutions are shortest, against breadth-first searches of several shapes and three of Korf's
   published boards, and it refuses a board that can't be solved.
 
