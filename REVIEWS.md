@@ -1,5 +1,50 @@
 # Reviews
 
+## 2027-01-07, second review
+No new bug was found. This looked where the review below didn't: other hosts, importers' own proofs, and
+the demo on harder boards.
+
+**That review's bug is still open.** A program that moves a board in a `ShapedHeap` can't be released. It
+fails on the same claim as a library for JavaScript, Wasm or Python, and when the package is added from
+`stet publish`'s archive. It seems to reach no further: of 25 small importers, which between them make each
+call on each kind of heap, only that one failed. `stet publish` passes, but warns `not-assumed` of many
+claims, including some in heap/byte_storage.stet.
+
+### For the owner to decide
+Neither is counted as a bug. SPEC.md leaves the search to the builder and asks for no other language, and
+README.md says that a harder board can take far longer.
+- **Should the demo warn, or give up, on a board that it won't finish?** A board can look nearly solved and
+  still be out of reach. Take the solved board and change its first three tiles to `2 3 1`, as in
+  `tmp/solve 10x10 2 3 1 $(seq 4 99) 0`. That took 0.6 s at 8x8, 8 s at 9x9 and 114 s at 10x10. At that
+  rate 16x16 would take years, and it was stopped after a minute. Of four shuffled 2x7 boards, one took
+  59 s and another was stopped at 60 s. The demo shows no progress meanwhile.
+- **Should an importer be able to export `Direction` to Python?** An `export fn` that takes a `Direction`,
+  `Side`, `Cell`, `Tile` or `ShapedCell` fails `stet check --lib python`, since the type "isn't pub, or is
+  in a private module". They pass for C and JavaScript, and `Capacity` and `Refusal` pass for all three.
+  Taking an `Int` instead works.
+
+### What was tried
+- An importer built as JavaScript and as Wasm, with 2.3 million answers from each checked against a new
+  model that always copies. They covered both kinds of heap, all 225 shapes and capacities from 0 to 3,000,
+  with sweeps that keep a link twice or leave some out, and emptyings. All agreed.
+- 400 heaps in each of those builds, and 450 made on nine Python threads. None took another's link. Four
+  threads that shared one heap lost no move, and a panic during a sweep closed that heap's handle.
+- A breadth-first search of the 920,893 4x4 boards within 18 moves of solved, with its links in a `Map` and
+  a `Deque`, in a heap of 921,000 that it swept nine times. Its count at each depth was the known one. A
+  tree of 308,843 links, kept by a recursive closure, still had its boards after the heap was filled.
+- An importer with claims of its own that rest on those of `move`, `add`, `drop`, `sweep` and `make_empty`,
+  for a `BoardHeap`. It was proved and released.
+- Over fifty more ways to copy or reuse a link or a heap, through lists, arrays, maps, patterns, record
+  spreads, stored functions and parallel jobs. None compiled.
+- Heaps of 2 million boards under a task's memory limit. Each fitted in README.md's size plus 1 MB, and a
+  heap of 2^32 stopped just its task. A move in place took no longer at 16x16 than at 5x5 under `stet run`.
+- README.md's `FakeRandom` advice, in an importer's generated test. It works.
+- Running out of addresses, in a scratch copy whose heaps start 1,000 from the end. A sweep and an emptying
+  each panicked there, as NOTES.md says, and no old link came back.
+
+A web page wasn't run, since a page's `var` can't hold a heap and there was no browser. `stet verify` needs
+a tool that isn't installed.
+
 ## 2027-01-07
 One bug was found. No heap gave a wrong board, refusal or count.
 
