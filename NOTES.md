@@ -24,6 +24,8 @@
 11. A search in an emptied heap gets the same boards, refusals and counts as in a new heap of that shape
     and capacity, whatever the heap was used for before.
 12. Emptying one heap changes nothing in any other.
+13. A program that uses the package rightly can be proved and released, whichever calls it makes, on
+    either kind of heap, with no extra option or step.
 
 Each rule holds for every shape.
 

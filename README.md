@@ -231,9 +231,6 @@ least about 2^62 addresses, and each sweep or emptying uses up one for each slot
   make it take a given link for live, however often it has been swept or emptied.
 
 **Where the proofs stop.**
-- The proofs pass in this folder, and by `stet prove deps` in your project. But **if your program moves a
-  board in a `ShapedHeap`, its own `stet prove` and `stet release` fail** on one of this package's claims.
-  That's an open bug, which REVIEWS.md describes. `stet run` and `stet build` work.
 - The proved runs give a heap only its own links. They cover every first address, so no draw can make a
   heap refuse one of those links.
 - That a heap refuses another's link isn't proved, since it's only very likely. The odds are worked out
@@ -260,7 +257,9 @@ A heap or a board panics if you ask for a cell that the board doesn't have.
   generated runs, the model starts afresh whenever its heap is emptied.
 - Each call refuses another heap's link, and emptying one heap changes nothing in another. Generated runs
   use, sweep, empty and replace three heaps, and ask every heap about every link after each step.
-- This page's examples run in a new project, with the grant that it shows.
+- A program that imports the package is proved and released with just the grant above. It proves some of
+  the package's claims again, for the code that it builds. The tests try this page's examples, the demo,
+  and each call on each kind of heap.
 - bench/deep.stet and bench/wide.stet give the answers that they gave before the heap was tuned.
 - The demo's solutions are shortest, against breadth-first searches of several shapes and three of Korf's
   published boards, and it refuses a board that can't be solved.

@@ -99,6 +99,10 @@ pub ByteStorage is Storage {
 
     // So other_slots_stay applies to every other board.
     prove differs_only_in(@tiles, old @tiles, to, count)
+
+    // The prover can do without these two in this folder, but an importer's proof needs them.
+    prove is_in_slot(old @tiles, from, bytes_of(old @values[from]))
+    prove is_in_slot(@tiles, to, bytes_of(@values[to]))  // It's that board, after the move.
   }
 
   fn prefetch(self, slot: Int) { @tiles.prefetch(slot * @layout.cell_count()) }
