@@ -45,6 +45,25 @@ test "$(out/main)" = "1 . 2
 4 5 3
 3 free"
 
+# Only the claim here calls `board`, so the release doesn't have its code.
+cat > src/main.stet <<'END'
+import local/puzzleheap { Link, Shape, ShapedBoard, ShapedHeap }
+
+fn corner(heap: ShapedHeap, link: Link) -> Int {
+  claim result == heap.board(link).tile(0)
+
+  heap.tile(link, 0)
+}
+
+fn main() {
+  shape = Shape.of(2, 3) else panic("a side is 2 to 16")
+  var heap = ShapedHeap.for_shape(shape, 1), link = heap.add(ShapedBoard.solved(shape))
+  Console.print("{corner(heap, link)}")
+}
+END
+prove_and_release
+test "$(out/main)" = 1
+
 for file in main.stet solver.stet; do
   sed 's|^import puzzleheap|import local/puzzleheap|' "$package/demo/$file" > "src/$file"
 done
