@@ -259,7 +259,7 @@ A heap or a board panics if you ask for a cell that the board doesn't have.
   use, sweep, empty and replace three heaps, and ask every heap about every link after each step.
 - A program that imports the package is proved and released with just the grant above. It proves some of
   the package's claims again, for the code that it builds. The tests try this page's examples, the demo,
-  and each call on each kind of heap.
+  and each call on each kind of heap, both without and with a claim of the caller's own.
 - bench/deep.stet and bench/wide.stet give the answers that they gave before the heap was tuned.
 - The demo's solutions are shortest, against breadth-first searches of several shapes and three of Korf's
   published boards, and it refuses a board that can't be solved.

@@ -5,7 +5,6 @@
 
 pub module
 
-import ./heap/byte_storage
 import ./heap/free_slots { FreeSlots, SlotSet }
 import ./heap/packed_storage
 import ./heap/storage as storages
@@ -32,7 +31,7 @@ pub type ShapedHeap = HeapOf<ByteStorage>
 // Only code that's generic in the kind of heap has to name these.
 pub trait Storage = storages.Storage
 pub type PackedStorage = packed_storage.PackedStorage
-pub type ByteStorage = byte_storage.ByteStorage
+pub type ByteStorage = shaped_board.ByteStorage
 
 // How many boards a heap has room for. Slots are numbered by a u32.
 pub type Capacity = Int where 0 <= it <= 1 << 32
@@ -142,7 +141,7 @@ pub fn HeapOf.for_shape(shape: Shape, capacity: Capacity) -> ShapedHeap uses Ran
   claim result.first_address < 1 << 62
   claim any Random.below(count) returned drawn { count == 1 << 62 and result.start() == drawn }
 
-  empty_heap(byte_storage.new(shape, capacity))
+  empty_heap(shaped_board.new_storage(shape, capacity))
 }
 
 fn empty_heap<S: Storage>(take storage: S) -> HeapOf<S> {

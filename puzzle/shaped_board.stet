@@ -1,4 +1,9 @@
 // A board of any shape, as a value that owns a byte for each cell.
+
+part byte_storage
+
+import ../heap/free_slots { SlotCount }
+import ../heap/storage { Storage }
 import ./board { Board, Direction }
 import ./shape { Shape, ShapedCell, ShapedTile }
 
@@ -84,23 +89,13 @@ pub fn ShapedBoard.moved(self, direction: Direction) -> ShapedBoard? {
   with_blank_in(self, try @layout.neighbor(@blank_cell, direction))
 }
 
-// The next three are for the heap's storage. They aren't methods, so importers don't get them.
-
 // Exchanges the blank with the tile in this cell.
-pub fn with_blank_in(board: ShapedBoard, cell: ShapedCell) -> ShapedBoard {
+fn with_blank_in(board: ShapedBoard, cell: ShapedCell) -> ShapedBoard {
   require cell < board.shape().cell_count()
 
   var tiles = copy board.tiles
   tiles.swap(board.blank_cell, cell)
   ShapedBoard { layout: board.layout, tiles, blank_cell: u8(cell) }
-}
-
-pub fn bytes_of(board: ShapedBoard) -> [u8] { board.tiles }
-
-pub fn from_bytes(shape: Shape, tiles: [u8], blank: u8) -> ShapedBoard {
-  proved require tiles.size == shape.cell_count() and is_board(tiles, blank)
-
-  ShapedBoard { layout: shape, tiles: copy tiles, blank_cell: blank }
 }
 
 // A board prints a row to a line, with a dot for the blank.
@@ -121,7 +116,7 @@ ShapedBoard is Shown {
 }
 
 // There are N different tiles below N, so each is there once, and the blank is in this cell.
-pub spec fn is_board(tiles: [u8], blank: Int) -> Bool {
+spec fn is_board(tiles: [u8], blank: Int) -> Bool {
   0 <= blank < tiles.size and tiles[blank] == 0 and every at, tile in tiles {
     tile < tiles.size and every earlier in 0..at { tiles[earlier] != tile }
   }

@@ -5,9 +5,9 @@ import puzzleheap {
   Storage,
 }
 import random
-import ../heap/byte_storage { ByteStorage }
 import ../heap/packed_storage { PackedStorage }
 import ../puzzle/plain
+import ../puzzle/shaped_board { ByteStorage }
 import ./refusals { Use, is_refused, use_link }
 
 // A step's u8 picks one of the holders.

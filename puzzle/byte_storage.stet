@@ -1,9 +1,8 @@
 // Holds boards of any one shape, in a byte for each cell and one more for the blank.
-import ../puzzle/board { Direction }
-import ../puzzle/shape { Shape, ShapedCell, ShapedTile }
-import ../puzzle/shaped_board { ShapedBoard, bytes_of, from_bytes, with_blank_in }
-import ./free_slots { SlotCount }
-import ./storage { Storage }
+// It's a part of ShapedBoard's module, so that it can make a board from those bytes without
+// checking them again.
+
+part of shaped_board
 
 pub type ByteStorage {
   layout: Shape,
@@ -19,15 +18,15 @@ pub type ByteStorage {
 }
   claim @values.size == @blanks.size and @tiles.size == @blanks.size * @layout.cell_count()
   claim every slot, board in @values { board.shape() == @layout and board.blank() == @blanks[slot] }
-  claim every slot, board in @values { is_in_slot(@tiles, slot, bytes_of(board)) }
+  claim every slot, board in @values { is_in_slot(@tiles, slot, board.tiles) }
 
 // Every slot starts with the solved board.
-pub fn new(shape: Shape, size: SlotCount) -> ByteStorage {
+pub fn new_storage(shape: Shape, size: SlotCount) -> ByteStorage {
   claim result.shape() == shape and result.size() == size
 
   solved = ShapedBoard.solved(shape)
   var tiles = List.filled(size * shape.cell_count(), u8(0))
-  for slot in 0..size { write(edit tiles, slot, bytes_of(solved)) }
+  for slot in 0..size { write(edit tiles, slot, solved.tiles) }
 
   ByteStorage {
     layout: shape,
@@ -47,6 +46,16 @@ fn write(edit tiles: [u8], slot: Size, board: [u8]) {
 // Where a slot's tiles begin.
 fn ByteStorage.start(self, slot: Size) -> Int { slot * @layout.cell_count() }
 
+// An importer's claim may call this when its code doesn't, and then it can't rely on any `proved
+// require`. So this is apart from `board`, which has the trait's, and it has a plain one.
+fn ByteStorage.board_in(self, slot: Size) -> ShapedBoard {
+  require slot < @size()
+
+  start = @start(slot)
+  tiles = copy @tiles[start..start + @layout.cell_count()]
+  ShapedBoard { layout: @layout, tiles, blank_cell: @blanks[slot] }
+}
+
 pub ByteStorage is Storage {
   Board = ShapedBoard
   Move = ShapedCell  // The cell that the blank goes to.
@@ -61,8 +70,7 @@ pub ByteStorage is Storage {
     claim never panics
     claim result == @values[slot]
 
-    start = @start(slot)
-    from_bytes(@layout, @tiles[start..start + @layout.cell_count()], @blanks[slot])
+    @board_in(slot)
   }
 
   fn tile(self, slot: Size, cell: Int) -> ShapedTile {
@@ -77,7 +85,7 @@ pub ByteStorage is Storage {
     claim slot < @size() and @values == (old @values).with_item_at(slot, board)
 
     @blanks[slot] = u8(board.blank())
-    write(edit @tiles, slot, bytes_of(board))
+    write(edit @tiles, slot, board.tiles)
     @values = proof_only(@values.with_item_at(slot, board))
   }
 
@@ -101,8 +109,8 @@ pub ByteStorage is Storage {
     prove differs_only_in(@tiles, old @tiles, to, count)
 
     // The prover can do without these two in this folder, but an importer's proof needs them.
-    prove is_in_slot(old @tiles, from, bytes_of(old @values[from]))
-    prove is_in_slot(@tiles, to, bytes_of(@values[to]))  // It's that board, after the move.
+    prove is_in_slot(old @tiles, from, (old @values[from]).tiles)
+    prove is_in_slot(@tiles, to, @values[to].tiles)  // It's that board, after the move.
   }
 
   fn prefetch(self, slot: Int) { @tiles.prefetch(slot * @layout.cell_count()) }
