@@ -18,6 +18,11 @@ Unsolvable is Shown {
   fn text(self) -> Text { "no moves lead from this board to the solved one" }
 }
 
+// How many moves a search tries between two reports of its progress.
+type ReportInterval = Int where it > 0
+
+const usual_interval = 100_000_000
+
 // A move that's still to be tried. The link leads to the board before it, and depth counts the
 // moves before it. The distance is that of the board after it.
 type Pending { link: Link, direction: Direction, depth: Int, distance: Int }
@@ -26,28 +31,41 @@ type Search<S: Storage> {
   heap: HeapOf<S>,
   tile_distances: List<[i8; 256]>,
   pending: List<Pending> = [],
+  report_interval: ReportInterval,
 }
 
 // The search holds at most one board for each move of its path, and no 4x4 board needs more than 80
 // moves. So a heap of 81 boards is always enough, and a larger one is swept less often.
-pub fn solve(start: Board, capacity: Capacity = 1024) -> Solution {
-  solve_in(BoardHeap.new(capacity), start, ShapedBoard.from_board(start))
+pub fn solve(
+  start: Board,
+  capacity: Capacity = 1024,
+  report_interval: ReportInterval = usual_interval,
+) -> Solution {
+  solve_in(BoardHeap.new(capacity), start, ShapedBoard.from_board(start), report_interval)
 }
 
 // Solving a board a tile at a time takes fewer than 8 * (rows + columns) moves for each tile. So
 // this heap has room for the longest path, which can be thousands of moves. At 4x4 it's solve's
 // 1,024.
-pub fn solve_shaped(start: ShapedBoard) -> Solution {
+pub fn solve_shaped(
+  start: ShapedBoard,
+  report_interval: ReportInterval = usual_interval,
+) -> Solution {
   shape = start.shape()
   capacity = 8 * (shape.rows() + shape.columns()) * shape.cell_count()
-  solve_in(ShapedHeap.for_shape(shape, capacity), start, start)
+  solve_in(ShapedHeap.for_shape(shape, capacity), start, start, report_interval)
 }
 
 // `shaped` is the same board as `start`, which is of the type that this heap holds.
-fn solve_in<S: Storage>(take heap: HeapOf<S>, start: S.Board, shaped: ShapedBoard) -> Solution {
+fn solve_in<S: Storage>(
+  take heap: HeapOf<S>,
+  start: S.Board,
+  shaped: ShapedBoard,
+  report_interval: ReportInterval,
+) -> Solution {
   if not is_solvable(shaped) { fail Unsolvable {} }
 
-  var search = Search { heap, tile_distances: make_tile_distances(shaped.shape()) }
+  var search = Search { heap, tile_distances: make_tile_distances(shaped.shape()), report_interval }
   distance = search.distance_of(shaped)
   var limit = distance
   loop {

@@ -1,4 +1,5 @@
 import random
+import unix { FakeStderr, Stderr }
 import ../puzzle/plain
 
 const solved: List<Int> = [1, 2, 3, 4, 5, 6, 7, 8, 9, 10, 11, 12, 13, 14, 15, 0]
@@ -149,4 +150,77 @@ test "a board with two tiles exchanged is refused" (seed: u64) {
   at = if tiles[..2].has(0) { 2 } else { 0 }
   tiles.swap(at, at + 1)
   expect solve(plain.board_of(tiles)) fails Unsolvable {}
+}
+
+// The sum of each tile's steps from its home.
+fn plain_distance(tiles: [Int], columns: Int) -> Int {
+  var total = 0
+  for cell, tile in tiles {
+    if tile == 0 { continue }
+    total += ((tile - 1) / columns - cell / columns).abs()
+    total += ((tile - 1) % columns - cell % columns).abs()
+  }
+
+  total
+}
+
+// How many moves it takes to rule out a solution of this length. They can be tried in any order.
+fn moves_to_rule_out(length: Int, shape: Shape, tiles: [Int], before: [Int]) -> Int {
+  var count = 0
+  for direction in Direction.all {
+    next = plain.moved(tiles, direction, shape) else continue
+    if next == before or 1 + plain_distance(next, shape.columns()) > length { continue }
+    count += 1 + moves_to_rule_out(length - 1, shape, next, tiles)
+  }
+
+  count
+}
+
+// What the search that found this solution should have written.
+fn plain_reports(shape: Shape, tiles: [Int], solution: Solution, interval: Int) -> Text {
+  var length = plain_distance(tiles, shape.columns()), reports = ""
+  var last_of_length = moves_to_rule_out(length, shape, tiles, [])
+  for tried in interval..=solution.moves_in_place + solution.moves_copied by interval {
+    while tried > last_of_length and length < solution.moves.size {
+      length += 2
+      last_of_length += moves_to_rule_out(length, shape, tiles, [])
+    }
+
+    reports.add("still searching: {tried.with_commas()} moves tried, ")
+    reports.add("and no solution is shorter than {length.with_noun("move")}\n")
+  }
+
+  reports
+}
+
+test "a search reports each multiple of its interval, and the length it's looking for" (seed: u64) {
+  (rows, columns) = each((2, 3), (3, 3), (4, 4), (5, 2), (2, 16))
+  shape = plain.shape_of(rows, columns)
+  var tiles = plain.solved(shape), rng = random.new(seed)
+  for _ in 0..60 {
+    tiles = plain.moved(tiles, Direction.all[rng.below(4)], shape) else continue
+  }
+
+  interval = 1 + rng.below(8)
+  var stderr = FakeStderr.new()
+  solution = with Stderr = edit stderr {
+    solve_shaped(plain.shaped_board_of(shape, tiles), interval)
+  }
+
+  expect stderr.bytes.utf8_lossy() == plain_reports(shape, tiles, solution, interval)
+}
+
+test "so does a search of a board with no shape, and its answer is the same" (seed: u64) {
+  tiles = scrambled(seed, 20)
+  interval = each(1, 7)
+  var stderr = FakeStderr.new()
+  solution = with Stderr = edit stderr { solve(plain.board_of(tiles), 32, interval) }
+  expect stderr.bytes.utf8_lossy() == plain_reports(Shape.four_by_four(), tiles, solution, interval)
+  expect solution == solve(plain.board_of(tiles), 32)
+}
+
+test "a search goes on if it can't write its reports" {
+  board = plain.board_of(scrambled(1, 20))
+  expect (with Stderr = FakeStderr { fails: true } { solve(board, report_interval: 1) })
+    == solve(board)
 }
