@@ -47,3 +47,5 @@ million, at any capacity, for each use of a wrong link.
   shape.
 - The demo takes its first argument for a shape if it has an `x` in it. A shape is digits, a small `x` and
   digits. `4x4` needs its tiles like any other shape, and doesn't stand for the sample.
+- The demo's line of progress is written even if the move that it counts is the one that solves the board.
+  If standard error can't be written to, the search goes on without it.

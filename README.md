@@ -164,6 +164,15 @@ copies made       51,513,710
 sweeps                23,275
 ```
 
+**A board that looks nearly solved can be out of reach.** Take the solved board, and change its first
+three tiles to `2 3 1`, as in `tmp/solve 9x9 2 3 1 $(seq 4 80) 0`. That takes about 8 seconds at 9x9 and
+a minute or two at 10x10, and at that rate 16x16 would take years. The demo never gives up, but after
+every 100,000,000 moves that it tries, it writes a line like this to standard error:
+
+```text
+still searching: 100,000,000 moves tried, and no solution is shorter than 38 moves
+```
+
 ## Speed
 These times are from a busy shared machine, and vary by up to a factor of two.
 
@@ -262,7 +271,8 @@ A heap or a board panics if you ask for a cell that the board doesn't have.
   and each call on each kind of heap, both without and with a claim of the caller's own.
 - bench/deep.stet and bench/wide.stet give the answers that they gave before the heap was tuned.
 - The demo's solutions are shortest, against breadth-first searches of several shapes and three of Korf's
-  published boards, and it refuses a board that can't be solved.
+  published boards, and it refuses a board that can't be solved. Its reports of progress match the counts
+  of a plain recursive search.
 
 **Neither proved nor tested.** `tile`, `blank` and a move in place touch a few bytes and have no loop, so
 they do no more work on a larger board. The times of that move and of emptying, and the size of a slot,

@@ -4,6 +4,7 @@
 import puzzleheap {
   Board, BoardHeap, Capacity, Direction, HeapOf, Link, Shape, ShapedBoard, ShapedHeap, Storage,
 }
+import unix { Stderr }
 
 pub data Solution {
   moves: List<Direction>,
@@ -32,6 +33,7 @@ type Search<S: Storage> {
   tile_distances: List<[i8; 256]>,
   pending: List<Pending> = [],
   report_interval: ReportInterval,
+  moves_to_report: Int,  // This counts down, since a division for each move would be slow.
 }
 
 // The search holds at most one board for each move of its path, and no 4x4 board needs more than 80
@@ -65,7 +67,13 @@ fn solve_in<S: Storage>(
 ) -> Solution {
   if not is_solvable(shaped) { fail Unsolvable {} }
 
-  var search = Search { heap, tile_distances: make_tile_distances(shaped.shape()), report_interval }
+  var search = Search {
+    heap,
+    tile_distances: make_tile_distances(shaped.shape()),
+    report_interval,
+    moves_to_report: report_interval,
+  }
+
   distance = search.distance_of(shaped)
   var limit = distance
   loop {
@@ -95,18 +103,19 @@ fn Search.find_path(
     @heap.sweep_with(_ => {})
   }
 
-  var link = @heap.add(start)
+  var link = @heap.add(start), way_back: Direction? = none
 
   while distance > 0 {
     // One of the moves that stay within the limit gets this link, and the rest get duplicates.
     blank = @heap.blank(link)
+    moves_left = limit - depth - 1
     var chosen: (Direction, Int)? = none
     for direction in Direction.all {
-      if depth > 0 and direction == path[depth - 1].opposite() { continue }
+      if direction == way_back { continue }
       target = @heap.shape().neighbor(blank, direction) else continue
       tile = @heap.tile(link, target)
       after = distance + @tile_distances[tile][blank] - @tile_distances[tile][target]
-      if depth + 1 + after > limit { continue }
+      if after > moves_left { continue }
       if chosen is none {
         chosen = (direction, after)
       } else {
@@ -127,10 +136,17 @@ fn Search.find_path(
     }
 
     path[next.depth] = next.direction
+    way_back = next.direction.opposite()
     depth = next.depth + 1
     distance = next.distance
     link = take next.link
     @move(edit link, next.direction)
+
+    @moves_to_report -= 1
+    if @moves_to_report == 0 {
+      report_progress(@heap.moves_in_place + @heap.moves_copied, limit)
+      @moves_to_report = @report_interval
+    }
   }
 
   path
@@ -146,6 +162,15 @@ fn Search.move(edit self, edit link: Link, direction: Direction) {
   }
 
   @heap.move(edit link, direction)
+}
+
+// Log would put the numbers in quotes, for their commas. A report that can't be written is no
+// reason to stop the search.
+fn report_progress(moves_tried: Int, limit: Int) {
+  _ = Stderr.write(
+    "still searching: {moves_tried.with_commas()} moves tried, "
+      + "and no solution is shorter than {limit.with_noun("move", "moves")}\n"
+  )
 }
 
 fn steps_between(a: Int, b: Int, columns: Int) -> Int {
