@@ -145,6 +145,11 @@ fn main() {
 }
 ```
 
+## Other languages
+To call the package from Python, C or JavaScript, wrap it in a library of your own. Its `export fn`s can
+take and return a `Direction`, `Side`, `Cell`, `Tile`, `ShapedCell`, `ShapedTile`, `Capacity` or `Refusal`.
+Pass a board as its tiles, and a shape as its sides.
+
 ## The demo
 demo/ finds a shortest solution by IDA*. Give it sixteen tiles, or none for this sample, which takes
 about 3 seconds. A harder board can take far longer. For another shape, put its rows and columns before
@@ -269,6 +274,7 @@ A heap or a board panics if you ask for a cell that the board doesn't have.
 - A program that imports the package is proved and released with just the grant above. It proves some of
   the package's claims again, for the code that it builds. The tests try this page's examples, the demo,
   and each call on each kind of heap, both without and with a claim of the caller's own.
+- A library that exports the types under "Other languages" passes `stet check` for each host.
 - bench/deep.stet and bench/wide.stet give the answers that they gave before the heap was tuned.
 - The demo's solutions are shortest, against breadth-first searches of several shapes and three of Korf's
   published boards, and it refuses a board that can't be solved. Its reports of progress match the counts

@@ -5,6 +5,8 @@
 
 pub module
 
+part puzzle/cells
+
 import ./heap/free_slots { FreeSlots, SlotSet }
 import ./heap/packed_storage
 import ./heap/storage as storages
@@ -13,14 +15,8 @@ import ./puzzle/shape as shapes
 import ./puzzle/shaped_board
 
 pub type Board = board.Board
-pub type Cell = board.Cell
-pub type Tile = board.Tile
-pub type Direction = board.Direction
 pub type Shape = shapes.Shape
-pub type Side = shapes.Side
 pub type ShapedBoard = shaped_board.ShapedBoard
-pub type ShapedCell = shapes.ShapedCell
-pub type ShapedTile = shapes.ShapedTile
 
 // A heap of 4x4 Boards.
 pub type BoardHeap = HeapOf<PackedStorage>

@@ -1,6 +1,7 @@
 // Holds 4x4 boards, in a word each.
-import ../puzzle/board { Board, Direction }
-import ../puzzle/shape { Shape, ShapedCell, ShapedTile }
+import ../puzzle/board { Board }
+import ../puzzle/shape { Shape }
+import ../puzzleheap { Direction, ShapedCell, ShapedTile }
 import ./storage { Storage }
 
 pub type PackedStorage { slots: List<Board> }

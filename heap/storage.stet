@@ -1,7 +1,7 @@
 // What a heap needs of the memory that holds its boards. The heap looks after the links and the
 // free slots, so that code and its proofs serve for each way of laying boards out.
-import ../puzzle/board { Direction }
-import ../puzzle/shape { Shape, ShapedCell, ShapedTile }
+import ../puzzle/shape { Shape }
+import ../puzzleheap { Direction, ShapedCell, ShapedTile }
 
 // A fixed number of slots, each with a board of the same shape.
 pub trait Storage: Owned {

@@ -1,7 +1,8 @@
 // The plain version of a board, which the tests compare the real one with. It's a list of tiles,
 // row by row, and every move copies it.
 import random
-import ./board { Board, Direction }
+import ../puzzleheap { Direction }
+import ./board { Board }
 import ./shape { Shape }
 import ./shaped_board { ShapedBoard }
 

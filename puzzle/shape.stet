@@ -1,12 +1,5 @@
 // The rows and columns of a board, and which of its cells are neighbors.
-import ./board { Direction }
-
-// How many rows or columns a board can have.
-pub type Side = Int where 2 <= it <= 16
-
-// Cell and Tile stop at 15. These have room for the largest shape.
-pub type ShapedCell = Int where 0 <= it < 256
-pub type ShapedTile = Int where 0 <= it < 256
+import ../puzzleheap { Direction, ShapedCell, Side }
 
 // The sides are bytes, since each board carries its shape.
 pub type Shape { row_count: SideByte, column_count: SideByte }

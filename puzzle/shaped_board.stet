@@ -4,8 +4,9 @@ part byte_storage
 
 import ../heap/free_slots { SlotCount }
 import ../heap/storage { Storage }
-import ./board { Board, Direction }
-import ./shape { Shape, ShapedCell, ShapedTile }
+import ../puzzleheap { Direction, ShapedCell, ShapedTile }
+import ./board { Board }
+import ./shape { Shape }
 
 // The tiles are row by row, with 0 for the blank.
 pub type ShapedBoard { layout: Shape, tiles: List<u8>, blank_cell: u8 }

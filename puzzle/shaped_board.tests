@@ -1,5 +1,5 @@
+import ../puzzleheap { Side }
 import ./plain { shape_of, shaped_board_of, shaped_tiles_of }
-import ./shape { Side }
 
 fn solved(rows: Int, columns: Int) -> ShapedBoard { ShapedBoard.solved(shape_of(rows, columns)) }
 

@@ -49,6 +49,12 @@ refused use-after-move 'heap.drop(link); _ = heap.board(link)'
 refused use-after-move 'heap.drop(link); heap.move(edit link, :up)'
 refused use-after-move 'heap.drop(link); heap.drop(link)'
 
+# A board or a shape can only be made by the calls that check it.
+accepted '_ = Board.of([0]); _ = puzzleheap.Shape.of(1, 1)'
+refused private-field '_ = Board { bits: 0 }'
+refused private-field '_ = puzzleheap.Shape { row_count: 2, column_count: 2 }'
+refused private-field '_ = puzzleheap.ShapedBoard { layout: heap.shape(), tiles: [], blank_cell: 0 }'
+
 # A heap can't be copied, and its count can't be changed.
 refused unmet-trait 'other = copy heap; other.drop(link)'
 refused private-field 'heap.free_count = 4; heap.drop(link)'
