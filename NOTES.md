@@ -26,6 +26,7 @@
 12. Emptying one heap changes nothing in any other.
 13. A program that uses the package rightly can be proved and released, whichever calls it makes, on
     either kind of heap, with no extra option or step.
+14. A heap of any shape and any capacity up to 2^32 can be made, if there's memory for it.
 
 Each rule holds for every shape.
 

@@ -221,6 +221,10 @@ links, in any order. After every step:
 None of those steps panics until the heap runs out of addresses, or a count reaches about 2^63. It has at
 least about 2^62 addresses, and each sweep or emptying uses up one for each slot.
 
+**Proved of making a heap.** `BoardHeap.new` and `ShapedHeap.for_shape` never panic, at any capacity from 0
+to 2^32 and any shape from 2x2 to 16x16, so long as there's memory. The heap has that shape and capacity,
+and every slot is free.
+
 **Proved of boards, of both types.**
 - `Shape.of` accepts just 2 to 16 rows and columns. A cell's neighbor is one row or one column away. It
   has one in each direction except over an edge, so a move never wraps round.
@@ -250,8 +254,8 @@ least about 2^62 addresses, and each sweep or emptying uses up one for each slot
 - That a heap refuses another's link isn't proved, since it's only very likely. The odds are worked out
   by hand, from the proved count of draws and the marker's check below. They assume that `Random`'s
   numbers are uniform and independent.
-- That you can make a shape, a board or a heap without a panic is only tested. What's proved of `of`,
-  `solved`, `from_board`, `new` and `for_shape` is what they return.
+- That you can make a board without a panic is only tested. What's proved of `of`, `solved` and
+  `from_board` is what they return.
 - The proofs rely on the compiler to stop you from copying a link, forging one, using one after `drop`, or
   exchanging two sweeps' markers. test/misuse.sh tests that it does.
 - What `sweep_with` keeps is proved for a closure that calls `keep` on any of the live links, in any

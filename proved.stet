@@ -82,6 +82,28 @@ pub fn take_shaped_step_safely(edit world: World<ByteStorage>, step: Step<Shaped
   world.take_step(step)
 }
 
+// Nor does making a heap. These two take plain Ints, and spell out README.md's limits, so that
+// narrowing Capacity or Side can't narrow what they prove.
+pub fn make_heap_safely(capacity: Int) -> BoardHeap {
+  proved require 0 <= capacity <= 4_294_967_296
+
+  claim never panics
+  claim result.capacity() == capacity and result.free_count == capacity
+
+  BoardHeap.new(capacity)
+}
+
+pub fn make_shaped_heap_safely(rows: Int, columns: Int, capacity: Int) -> ShapedHeap {
+  proved require 2 <= rows <= 16 and 2 <= columns <= 16 and 0 <= capacity <= 4_294_967_296
+
+  claim never panics
+  claim result.capacity() == capacity and result.free_count == capacity
+  claim result.shape().rows() == rows and result.shape().columns() == columns
+
+  shape = Shape.of(rows, columns) else panic("each side is 2 to 16")
+  ShapedHeap.for_shape(shape, capacity)
+}
+
 fn World.take_step(edit self, step: Step<S.Board>) {
   claim @heap.shape() == (old @heap).shape()
 

@@ -7,17 +7,39 @@ package=$PWD
 scratch=$(mktemp -d)
 trap 'rm -rf "$scratch"' EXIT
 
-# Takes a file, and a sed command that edits it.
+# Takes the proof that has to fail, a file, and a sed command that edits it.
 caught() {
-  echo "$1: $2"
-  (cd "$package" && cp -R package.stet proved.stet puzzleheap.stet heap proofs puzzle "$scratch")
+  echo "$2: $3"
+  (cd "$package" && cp -R package.stet proved.stet puzzleheap.stet heap puzzle "$scratch")
   cd "$scratch"
-  sed "$2" "$package/$1" > "$1"
-  if cmp -s "$package/$1" "$1"; then echo "That edit changed nothing."; exit 1; fi
+  stet prove proved.stet "$1"
+
+  sed "$3" "$package/$2" > "$2"
+  if cmp -s "$package/$2" "$2"; then echo "That edit changed nothing."; exit 1; fi
 
   status=0
-  stet prove proved.stet || status=$?
-  test $status -eq 3
+  stet prove proved.stet "$1" || status=$?
+  test $status -eq 3  # It compiles, but a claim isn't proved.
 }
 
-caught puzzleheap.stet 's/^  empty_heap(shaped_board/  if capacity > 5_000_000 { panic("planted") }\n&/'
+# A sed command that puts a panic before the line that starts with $2, for when $1 is true.
+panic_if() {
+  printf 's/^  %s/  if %s { panic("planted") }\\\n&/' "$2" "$1"
+}
+
+for limit in '> 5_000_000' '== 1 << 32'; do
+  caught make_heap_safely puzzleheap.stet "$(panic_if "capacity $limit" 'empty_heap(packed')"
+  caught make_shaped_heap_safely puzzleheap.stet "$(panic_if "capacity $limit" 'empty_heap(shaped')"
+done
+
+# It may be further in, or at just one shape.
+caught make_heap_safely heap/free_slots.stet "$(panic_if 'capacity == 1 << 32' 'stack_size = ')"
+caught make_shaped_heap_safely puzzle/byte_storage.stet \
+  "$(panic_if 'size * shape.cell_count() == 1 << 40' 'solved = ')"
+
+# Or it may be a guard that the caller would fail.
+for proof in make_heap_safely make_shaped_heap_safely; do
+  caught $proof puzzleheap.stet '/^pub type Capacity/s/<= 1/< 1/'
+  caught $proof puzzleheap.stet 's/^pub fn HeapOf.*uses Random {$/&\
+  require capacity < 1 << 32/'
+done

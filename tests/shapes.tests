@@ -127,3 +127,9 @@ test "a breadth-first search finds the eight puzzle's 181,440 boards, up to 31 m
 
   expect seen.size == 181_440 and farthest == 31 and heap.sweep_count > 0
 }
+
+test "a 2x3 heap can have room for 6 million boards" {
+  var heap = ShapedHeap.for_shape(shape_of(2, 3), 6_000_000), link = heap.add(solved(2, 3))
+  heap.move(edit link, :up)
+  expect heap.blank(link) == 2 and heap.tile(link, 5) == 3 and heap.free_count == 5_999_999
+}
