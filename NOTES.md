@@ -1,10 +1,7 @@
 # Notes
 
 ## Open questions
-- May emptying panic once a heap has run out of addresses, as a sweep does? The ticket says that it's
-  never refused, but rule 4 needs new addresses each time, or an old link would reach the next puzzle's
-  boards. So there it panics. A heap of a million lasts for over 4 trillion sweeps and emptyings, which is
-  about five months of doing nothing but empty it. The largest lasts for about a billion.
+None.
 
 ## Rules that must always hold
 1. If my link is marked unique, nobody else has a live link to my board.
@@ -39,8 +36,9 @@ million, at any capacity, for each use of a wrong link.
 - A link that goes out of scope without `drop` holds its slot until the heap is next swept or emptied.
 - Emptying a heap retires every link to it, even one that I still hold, like a sweep that keeps none.
 - Dropping a retired link, or passing one to a sweep, panics like any other use of it.
-- A heap panics when it runs out of addresses. All the sweeps and emptyings since it was made, times its
-  capacity, are then between about 2^62 and 2^63, and just where differs from run to run.
+- A sweep or an emptying panics when the heap has run out of addresses. All the sweeps and emptyings since
+  it was made, times its capacity, are then between about 2^62 and 2^63, and just where differs from run
+  to run.
 - A sweep's closure can sweep another heap, but one that exchanges the two markers doesn't compile.
 - A move that's off the board is refused as `:off_board`, even if the heap is also full.
 - `Board.of` and `ShapedBoard.of` accept boards that can't be solved. The demo prints such a board, and

@@ -1,5 +1,8 @@
 # Reviews
 
+The bug that the two reviews of 2027-01-07 describe has since been fixed. The demo now shows its progress,
+Python takes those types, and making a heap is proved not to panic. The owner accepted the rest as it is.
+
 ## 2027-01-07, second review
 No new bug was found. This looked where the review below didn't: other hosts, importers' own proofs, and
 the demo on harder boards.
