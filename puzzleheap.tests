@@ -97,6 +97,12 @@ test "a sweep frees a shared board only when its last link has gone" {
   expect heap.free_count == 1 and heap.sweep_count == 2
 }
 
+test "a heap of 0 can be swept" {
+  var heap = BoardHeap.new(0), no_links = List<Link>()
+  heap.sweep(edit no_links)
+  expect heap.free_count == 0 and heap.sweep_count == 1
+}
+
 test "a move that found the heap full works after a sweep" {
   var heap = BoardHeap.new(2), first = heap.add(solved), second = heap.duplicate(edit first)
   _ = heap.add(solved)  // This link is lost without being dropped.

@@ -1,11 +1,16 @@
 import system { FakeEnv, FakeLog, FakeStdout }
 
-// Returns the exit code and what was printed.
-fn run(command_line: Text) -> (u8, Text) {
-  var stdout = FakeStdout.new()
+// Returns the exit code, what was printed, and the lines that went to standard error.
+fn run_with_log(command_line: Text) -> (u8, Text, List<Text>) {
+  var stdout = FakeStdout.new(), log = FakeLog.new()
   env = FakeEnv { arguments: command_line.words().map(word => "{word}") }
-  code = with Console = edit stdout, Env = env, Log = FakeLog.new() { main() }
-  (code, stdout.out.utf8_lossy())
+  code = with Console = edit stdout, Env = env, Log = edit log { main() }
+  (code, stdout.out.utf8_lossy(), log.lines)
+}
+
+fn run(command_line: Text) -> (u8, Text) {
+  (code, printed, _) = run_with_log(command_line)
+  (code, printed)
 }
 
 test "it prints the board, the moves and the counts" {
@@ -73,4 +78,39 @@ test "tiles that are missing, or aren't a board of the shape, exit with 2" {
   command_line =
     each("3x3", "4x4", "3x3 1 2 3 0", "2x2 1 2 3 a", "1 2 3 4 5 6 7 8 0", "1 2 3 0 2x2")
   expect run(command_line) == (2, "")
+}
+
+test "a board that's already solved takes no moves" {
+  (command_line, board) = each(
+    ("2x2 1 2 3 0", "1 2\n3 ."),
+    ("1 2 3 4 5 6 7 8 9 10 11 12 13 14 15 0", " 1  2  3  4\n 5  6  7  8\n 9 10 11 12\n13 14 15  ."),
+  )
+
+  (code, printed) = run(command_line)
+  expect code == 0
+  expect printed == """
+    {board}
+
+    solved in 0 moves
+    moves tried                0
+    copies avoided             0
+    copies made                0
+    sweeps                     0
+
+    """
+}
+
+test "it prints a board that can't be solved, and says so" {
+  expect run_with_log("2x2 2 1 3 0")
+    == (1, "2 1\n3 .\n\n", ["error: no moves lead from this board to the solved one"])
+}
+
+test "it says in one line what's wrong with its arguments" {
+  (command_line, advice) = each(
+    ("3x3 1 2 3 0", "give the numbers 0 to 8 once each, row by row, with 0 for the blank"),
+    ("1 2 3", "give the numbers 0 to 15 once each, row by row, with 0 for the blank"),
+    ("1x4 1 2 3 0", "give a shape like 3x4, with 2 to 16 rows and then 2 to 16 columns"),
+  )
+
+  expect run_with_log(command_line) == (2, "", [advice])
 }

@@ -1,3 +1,4 @@
+import ../tests/refusals { is_refused }
 import ./plain
 
 test "a shape has 2 to 16 rows and columns" {
@@ -27,4 +28,15 @@ test "a neighbor is where the plain move takes the blank" {
       expect shape.neighbor(cell, direction) == plain.neighbor(cell, direction, shape)
     }
   }
+}
+
+test "a row of a 3x5 board doesn't run on into the next" {
+  shape = plain.shape_of(3, 5)
+  expect shape.neighbor(4, :right) is none and shape.neighbor(4, :down) == 9
+  expect shape.neighbor(5, :left) is none
+}
+
+test "asking for a neighbor of a cell that the shape doesn't have panics" {
+  (cell, direction) = (each(-1, 14, 15), each(Direction.all))
+  expect is_refused(() => _ = plain.shape_of(3, 5).neighbor(cell, direction)) == (cell != 14)
 }

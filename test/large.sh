@@ -13,3 +13,16 @@ timeout 60 tmp/shapes-test 5 16
 # Empties a heap of a million 16x16 boards 10,000 times, and fills it again.
 stet build bench/emptying.stet -o tmp/emptying-test
 timeout 60 tmp/emptying-test 1000000
+
+# Takes a benchmark, a capacity that it has to refuse, and the lowest that it accepts.
+refuses() {
+  status=0
+  message=$("$1" "$2" 2>&1) || status=$?
+  test $status -eq 2
+  test "$message" = "give a capacity from $3 to 2^32"
+}
+
+refuses tmp/bench-test 0 1
+refuses tmp/emptying-test -1 0
+tmp/emptying-test 0 > tmp/emptying-test.txt
+test "$(wc -l < tmp/emptying-test.txt)" -eq 3

@@ -56,6 +56,19 @@ test "a heap of 0 can be emptied, and is still full" {
   expect shaped.add(ShapedBoard.solved(shape_of(16, 16))) fails :full
 }
 
+test "a board that was read outlasts later moves and an emptying" {
+  var heap = ShapedHeap.for_shape(shape_of(3, 3), 1)
+  var link = heap.add(ShapedBoard.solved(shape_of(3, 3)))
+  heap.move(edit link, :up)
+  saved = heap.board(link)
+  heap.move(edit link, :left)
+  heap.make_empty()
+  expect plain.shaped_tiles_of(saved) == [1, 2, 3, 4, 5, 0, 7, 8, 6]
+
+  link = heap.add(saved)
+  expect heap.blank(link) == 5 and heap.free_count == 0
+}
+
 fn different_boards(count: Size) -> List<ShapedBoard> {
   shape = shape_of(3, 3)
   var boards = Set<ShapedBoard>(), seed: u64 = 0

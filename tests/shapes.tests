@@ -92,6 +92,26 @@ test "each call refuses a retired link, and one from a heap of another kind" {
   })
 }
 
+test "the last link to a shared board stays shared through a sweep, so its next move copies" {
+  capacity = each(1, 2)
+  var heap = ShapedHeap.for_shape(shape_of(2, 3), capacity)
+  var links: List<Link> = [heap.add(solved(2, 3))]
+  heap.drop(heap.duplicate(edit links[0]))
+  heap.sweep(edit links)
+  expect not links[0].is_unique() and heap.free_count == capacity - 1
+  if capacity == 1 {
+    expect heap.move(edit links[0], :up) fails :full
+    return
+  }
+
+  heap.move(edit links[0], :up)
+  expect links[0].is_unique() and plain.shaped_tiles_of(heap.board(links[0])) == [1, 2, 0, 4, 5, 3]
+  expect (heap.free_count, heap.moves_in_place, heap.moves_copied) == (0, 0, 1)
+
+  heap.sweep(edit links)
+  expect heap.free_count == 1 and heap.sweep_count == 2
+}
+
 test "a breadth-first search finds the eight puzzle's 181,440 boards, up to 31 moves away" {
   set_time_limit(120s)
   start = solved(3, 3)
