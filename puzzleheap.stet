@@ -5,7 +5,7 @@
 
 pub module
 
-part puzzle/cells
+part puzzle/basic_types
 
 import ./heap/free_slots { FreeSlots, SlotSet }
 import ./heap/packed_storage

@@ -1,14 +1,26 @@
-// A board of the fifteen puzzle, as a plain value.
-import ../puzzleheap { Cell, CellStep, Direction, Tile, cell_count, cell_steps, side }
+// A 4x4 board, packed into one word.
+import ../puzzleheap { Cell, Direction, Tile }
 import ./shape { Shape }
+
+// How many cells a row and a whole Board have.
+const row_cells = 4
+const board_cells = row_cells * row_cells
+
+// The difference between two cells' numbers.
+type CellStep = Int where -board_cells < it < board_cells
+
+// These have an item for each Direction, in its order. They're arrays because an index is quicker
+// than a function table.
+const cell_steps: [CellStep; 4] = [-row_cells, row_cells, -1, 1]
+const edge_cells: [u64; 4] = [0x000f, 0xf000, 0x1111, 0x8888]  // There's a bit for each cell.
 
 // The lowest four bits say which cell is blank. Each four after them hold the tile in the next
 // cell, going round from the last cell to the first. So nothing has to search for the blank.
 pub type Board { bits: u64 }
-  claim every place in 1..cell_count { four_bits(@bits, place) != 0 }
+  claim every place in 1..board_cells { four_bits(@bits, place) != 0 }
   // No tile is there twice, so each is there once.
-  claim every place in 1..cell_count {
-    every other in 1..cell_count {
+  claim every place in 1..board_cells {
+    every other in 1..board_cells {
       other == place or four_bits(@bits, other) != four_bits(@bits, place)
     }
   }
@@ -20,22 +32,22 @@ pub fn Board.solved() -> Board { Board { bits: 0xfedc_ba98_7654_321f } }
 
 // Makes a board from its tiles, row by row. Returns none unless they're 0 to 15, once each.
 pub fn Board.of(tiles: [Int]) -> Board? {
-  claim (result is not none) == (tiles.size == cell_count and are_different_tiles(tiles))
+  claim (result is not none) == (tiles.size == board_cells and are_different_tiles(tiles))
   claim if result is some(board) {
-    every cell in 0..cell_count { board.tile(cell) == tiles[cell] }
+    every cell in 0..board_cells { board.tile(cell) == tiles[cell] }
   }
 
-  if tiles.size != cell_count { return none }
+  if tiles.size != board_cells { return none }
 
-  var bits: u64 = 0, is_placed = [false; cell_count], blank: Cell = 0
+  var bits: u64 = 0, is_placed = [false; board_cells], blank: Cell = 0
   for cell, number in tiles {
     // The earlier cells have their tiles, and the later ones are still empty.
-    invariant every at in 0..cell_count {
+    invariant every at in 0..board_cells {
       Int(four_bits(bits, at)) == if at < cell { tiles[at] } else { 0 }
     }
 
     invariant are_different_tiles(tiles[..cell])
-    invariant every tile in 0..cell_count {
+    invariant every tile in 0..board_cells {
       is_placed[tile] == any at in 0..cell { tiles[at] == tile }
     }
 
@@ -50,7 +62,7 @@ pub fn Board.of(tiles: [Int]) -> Board? {
   }
 
   // Sixteen different tiles have to include the blank.
-  proof pigeonhole_in_range(tiles, tile => tile, 0, cell_count)
+  proof pigeonhole_in_range(tiles, tile => tile, 0, board_cells)
   prove is_placed[0]
   proof rotating(bits, blank)
   Board { bits: bits.rotate_right(4 * blank) | u64(blank) }
@@ -68,7 +80,7 @@ pub fn Board.tile(self, cell: Cell) -> Tile {
 
 // Returns the cell that has no tile.
 pub fn Board.blank(self) -> Cell {
-  claim every cell in 0..cell_count { (@tile(cell) == 0) == (cell == result) }
+  claim every cell in 0..board_cells { (@tile(cell) == 0) == (cell == result) }
 
   Int(@bits & 15)
 }
@@ -81,20 +93,29 @@ pub fn Board.moved(self, direction: Direction) -> Board? {
 
   // The blank and its neighbor change places, and every other tile stays where it is.
   claim if result is some(after) and direction.step_from(blank) is some(target) {
-    every cell in 0..cell_count {
+    every cell in 0..board_cells {
       after.tile(cell)
         == @tile(if cell == blank { target } else if cell == target { blank } else { cell })
     }
   }
 
-  if direction.leaves_board_from(@blank()) { return none }
+  if is_at_edge(@blank(), direction) { return none }
 
   Board { bits: slide(@bits, cell_steps[Int(direction)]) }
 }
 
+// Importers call this as Direction.step_from, which has its claims.
+pub fn neighbor(cell: Cell, direction: Direction) -> Cell? {
+  if is_at_edge(cell, direction) { none } else { cell + cell_steps[Int(direction)] }
+}
+
+fn is_at_edge(cell: Cell, direction: Direction) -> Bool {
+  ((edge_cells[Int(direction)] >> cell) & 1) != 0
+}
+
 // Returns a board's word after its blank has taken a step that stays on the board.
 inline fn slide(bits: u64, step: CellStep) -> u64 {
-  spec stays = step != 0 and 0 <= Int(bits & 15) + step < cell_count
+  spec stays = step != 0 and 0 <= Int(bits & 15) + step < board_cells
 
   claim if stays { Int(result & 15) == Int(bits & 15) + step } by bits
   claim every place in 1..16 {
@@ -116,7 +137,7 @@ fn shift_for(cells: CellStep) -> Int { (4 * cells) & 63 }
 
 spec fn are_different_tiles(numbers: [Int]) -> Bool {
   every at, number in numbers {
-    0 <= number < cell_count and every earlier in 0..at { numbers[earlier] != number }
+    0 <= number < board_cells and every earlier in 0..at { numbers[earlier] != number }
   }
 }
 
@@ -144,9 +165,9 @@ proof fn rotating(bits: u64, blank: Cell) {
 Board is Shown {
   fn text(self) -> Text {
     var text = ""
-    for cell in 0..cell_count {
+    for cell in 0..board_cells {
       if cell > 0 {
-        text.push(if cell % side == 0 { '\n' } else { ' ' })
+        text.push(if cell % row_cells == 0 { '\n' } else { ' ' })
       }
 
       tile = @tile(cell)
