@@ -8,11 +8,11 @@ pub module
 part puzzle/basic_types
 
 import ./heap/free_slots { FreeSlots, SlotSet }
-import ./heap/packed_storage
+import ./puzzle/packed_storage { new_packed_storage }
 import ./heap/storage as storages
 import ./puzzle/board
 import ./puzzle/shape as shapes
-import ./puzzle/shaped_board
+import ./puzzle/shaped_board { new_byte_storage }
 
 pub type Board = board.Board
 pub type Shape = shapes.Shape
@@ -29,8 +29,11 @@ pub trait Storage = storages.Storage
 pub type PackedStorage = packed_storage.PackedStorage
 pub type ByteStorage = shaped_board.ByteStorage
 
-// How many boards a heap has room for. Slots are numbered by a u32.
-pub type Capacity = Int where 0 <= it <= 1 << 32
+// Slots are numbered by a u32.
+internal const max_capacity = 1 << 32
+
+// How many boards a heap has room for.
+pub type Capacity = Int where 0 <= it <= max_capacity
 
 pub type Refusal = full | off_board | wrong_shape
 
@@ -61,7 +64,7 @@ pub fn Link.is_unique(self) -> Bool { (@bits & shared_bit) == 0 }
 fn Link.address(self) -> Int { Int(@bits >> 1) }
 
 // This leaves room for the address of any slot.
-type FirstAddress = Int where 0 <= it <= Int.max_value() - (1 << 32)
+type FirstAddress = Int where 0 <= it <= Int.max_value() - max_capacity
 
 // A heap starts at one of this many addresses, at random, so that another heap's links almost never
 // fall among its own. A marker accepts the most addresses, up to 2^33, which makes the odds 1 in
@@ -87,7 +90,7 @@ pub unique type HeapOf<S: Storage> {
   pub readonly moves_copied: Int = 0,
 
   pub readonly sweep_count: Int = 0,
-} where free_count <= storage.size() <= 1 << 32
+} where free_count <= storage.size() <= max_capacity
   claim @free_slots.capacity() == @capacity()
   claim every pub method { @capacity() == (old self).capacity() }
   claim every pub method { @shape() == (old self).shape() }
@@ -127,7 +130,7 @@ pub fn HeapOf.new(capacity: Capacity) -> BoardHeap uses Random {
   // It starts at a number that it draws for itself, out of 2^62.
   claim any Random.below(count) returned drawn { count == 1 << 62 and result.start() == drawn }
 
-  empty_heap(packed_storage.new(capacity))
+  empty_heap(new_packed_storage(capacity))
 }
 
 // The same as new, for boards of this shape.
@@ -137,7 +140,7 @@ pub fn HeapOf.for_shape(shape: Shape, capacity: Capacity) -> ShapedHeap uses Ran
   claim result.first_address < 1 << 62
   claim any Random.below(count) returned drawn { count == 1 << 62 and result.start() == drawn }
 
-  empty_heap(shaped_board.new_storage(shape, capacity))
+  empty_heap(new_byte_storage(shape, capacity))
 }
 
 fn empty_heap<S: Storage>(take storage: S) -> HeapOf<S> {
@@ -481,7 +484,7 @@ internal spec fn HeapOf.is_sound(self) -> Bool {
 // The next call can't overflow a counter, or run out of addresses.
 internal spec fn HeapOf.has_numbers_left(self) -> Bool {
   max(max(@moves_in_place, @moves_copied), @sweep_count) < Int.max_value()
-    and @first_address + @capacity() <= Int.max_value() - (1 << 32)
+    and @first_address + @capacity() <= Int.max_value() - max_capacity
 }
 
 // This slot was free before and isn't now, and that's the only change to which slots are free.

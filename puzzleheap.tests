@@ -173,7 +173,7 @@ test "two heaps can be swept at once, and each keeps its own boards" {
 // Sweeps a heap that has addresses left for two more sweeps.
 fn sweep_near_last_address(sweep_count: Size) {
   var heap = BoardHeap.new(3)
-  heap.first_address = Int.max_value() - (1 << 32) - 2 * 3
+  heap.first_address = Int.max_value() - max_capacity - 2 * 3
   var link = heap.add(after([:up]))
   for _ in 0..sweep_count { heap.sweep_with((edit marker) => marker.keep(edit link)) }
   expect link.is_unique() and heap.board(link) == after([:up])
@@ -189,7 +189,7 @@ test "a heap that runs out of addresses panics, and doesn't use old ones again" 
 // Empties a heap that has addresses left for two more emptyings.
 fn empty_near_last_address(count: Size) {
   var heap = BoardHeap.new(3)
-  heap.first_address = Int.max_value() - (1 << 32) - 2 * 3
+  heap.first_address = Int.max_value() - max_capacity - 2 * 3
   link = heap.add(solved)
   for _ in 0..count { heap.make_empty() }
   expect heap.free_count == 3 and not heap.is_live(link)

@@ -7,8 +7,7 @@
 
 part lemmas
 
-// Slots are numbered by a u32.
-pub type SlotCount = Int where 0 <= it <= 1 << 32
+import ../puzzleheap { Capacity, max_capacity }
 
 // A refill stops at the end of the word in which it has found this many.
 const batch_size = 512
@@ -29,7 +28,7 @@ pub type FreeSlots {
   claim every slot in 0..64 * @next_word { not is_clear(@taken.words, slot) }
 
 // Every slot starts free.
-pub fn FreeSlots.new(capacity: SlotCount) -> FreeSlots {
+pub fn FreeSlots.new(capacity: Capacity) -> FreeSlots {
   claim result.capacity() == capacity and result.holds_each_once()
   claim every slot in 0..capacity { result.has(slot) }
   claim result.count() == capacity
@@ -118,7 +117,7 @@ pub fn FreeSlots.end_sweep(edit self, take kept: SlotSet) -> Size {
 // word to look in. This and spill are simd, which also keeps them from being inlined in a caller's
 // loop. They're given single fields, so that the loop can keep the others in registers.
 simd fn refill(edit stack: [u32], edit words: [u64], first_word: Size) -> (Size, Size) {
-  proved require words.size <= 1 << 26  // So each slot's number fits a u32.
+  proved require words.size <= max_capacity / 64  // So each slot's number fits a u32.
 
   // The stack has room for a batch and the rest of its last word, or else for every slot.
   proved require stack.size >= batch_size + 64
@@ -197,18 +196,18 @@ simd fn spill(slots: [u32], edit words: [u64]) -> Size {
 
 // A set of slots, as a bit for each. The bits past the last slot are always set, so they're never
 // taken for free ones.
-pub type SlotSet { pub readonly capacity: SlotCount, words: List<u64> }
+pub type SlotSet { pub readonly capacity: Capacity, words: List<u64> }
   claim @words.size == @capacity.ceil_div(64)
   claim every slot in @capacity..64 * @words.size { not is_clear(@words, slot) }
 
-fn SlotSet.new(capacity: SlotCount) -> SlotSet {
+fn SlotSet.new(capacity: Capacity) -> SlotSet {
   var words = List.filled(capacity.ceil_div(64), u64(0))
   clear(edit words, capacity)
   SlotSet { capacity, words }
 }
 
 // Clears the bit of each slot, and sets those past the last one.
-fn clear(edit words: [u64], capacity: SlotCount) {
+fn clear(edit words: [u64], capacity: Capacity) {
   proved require words.size == capacity.ceil_div(64)
 
   claim every slot in 0..64 * words.size { is_clear(words, slot) == (slot < capacity) }

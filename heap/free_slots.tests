@@ -1,7 +1,7 @@
 import random
 
 // These fall on each side of the end of a word, a batch and the stack.
-const capacities: List<SlotCount> = [0, 1, 63, 64, 65, 511, 512, 513, 1023, 1024, 1025, 2500]
+const capacities: List<Capacity> = [0, 1, 63, 64, 65, 511, 512, 513, 1023, 1024, 1025, 2500]
 
 fn pop_many(edit free: FreeSlots, count: Size) -> List<u32> {
   List.filled_by(count, _ => free.pop())

@@ -1,5 +1,8 @@
 // What a heap needs of the memory that holds its boards. The heap looks after the links and the
 // free slots, so that code and its proofs serve for each way of laying boards out.
+//
+// There are two ways, each beside its type of board: puzzle/packed_storage.stet for a Board, and
+// puzzle/byte_storage.stet for a ShapedBoard.
 import ../puzzle/shape { Shape }
 import ../puzzleheap { Direction, ShapedCell, ShapedTile }
 

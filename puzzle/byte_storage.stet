@@ -1,6 +1,6 @@
 // Holds boards of any one shape, in a byte for each cell and one more for the blank.
-// It's a part of ShapedBoard's module, so that it can make a board from those bytes without
-// checking them again.
+// packed_storage.stet is its twin, for 4x4. This one is a part of ShapedBoard's module, so that it
+// can make a board from those bytes without checking them again.
 
 part of shaped_board
 
@@ -21,7 +21,7 @@ pub type ByteStorage {
   claim every slot, board in @values { is_in_slot(@tiles, slot, board.tiles) }
 
 // Every slot starts with the solved board.
-pub fn new_storage(shape: Shape, size: SlotCount) -> ByteStorage {
+pub fn new_byte_storage(shape: Shape, size: Capacity) -> ByteStorage {
   claim result.shape() == shape and result.size() == size
 
   solved = ShapedBoard.solved(shape)

@@ -2,9 +2,8 @@
 
 part byte_storage
 
-import ../heap/free_slots { SlotCount }
 import ../heap/storage { Storage }
-import ../puzzleheap { Direction, ShapedCell, ShapedTile }
+import ../puzzleheap { Capacity, Direction, ShapedCell, ShapedTile }
 import ./board { Board }
 import ./shape { Shape }
 

@@ -28,8 +28,8 @@ panic_if() {
 }
 
 for limit in '> 5_000_000' '== 1 << 32'; do
-  caught make_heap_safely puzzleheap.stet "$(panic_if "capacity $limit" 'empty_heap(packed')"
-  caught make_shaped_heap_safely puzzleheap.stet "$(panic_if "capacity $limit" 'empty_heap(shaped')"
+  caught make_heap_safely puzzleheap.stet "$(panic_if "capacity $limit" 'empty_heap(new_packed')"
+  caught make_shaped_heap_safely puzzleheap.stet "$(panic_if "capacity $limit" 'empty_heap(new_byte')"
 done
 
 # It may be further in, or at just one shape.
@@ -39,7 +39,7 @@ caught make_shaped_heap_safely puzzle/byte_storage.stet \
 
 # Or it may be a guard that the caller would fail.
 for proof in make_heap_safely make_shaped_heap_safely; do
-  caught $proof puzzleheap.stet '/^pub type Capacity/s/<= 1/< 1/'
+  caught $proof puzzleheap.stet '/^pub type Capacity/s/<= max_capacity/< max_capacity/'
   caught $proof puzzleheap.stet 's/^pub fn HeapOf.*uses Random {$/&\
   require capacity < 1 << 32/'
 done

@@ -5,7 +5,7 @@ import puzzleheap {
   Storage,
 }
 import random
-import ../heap/packed_storage { PackedStorage }
+import ../puzzle/packed_storage { PackedStorage }
 import ../puzzle/plain
 import ../puzzle/shaped_board { ByteStorage }
 import ./refusals { Use, is_refused, use_link }

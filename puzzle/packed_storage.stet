@@ -1,12 +1,13 @@
-// Holds 4x4 boards, in a word each.
-import ../puzzle/board { Board }
-import ../puzzle/shape { Shape }
-import ../puzzleheap { Direction, ShapedCell, ShapedTile }
-import ./storage { Storage }
+// Holds 4x4 boards, in a word each. byte_storage.stet is its twin, for any shape.
+import ../heap/storage { Storage }
+import ../puzzleheap { Capacity, Direction, ShapedCell, ShapedTile }
+import ./board { Board }
+import ./shape { Shape }
 
 pub type PackedStorage { slots: List<Board> }
 
-pub fn new(size: Size) -> PackedStorage {
+// Every slot starts with the solved board.
+pub fn new_packed_storage(size: Capacity) -> PackedStorage {
   PackedStorage { slots: List.filled(size, Board.solved()) }
 }
 
