@@ -2,6 +2,11 @@
 //
 // A holder can treat its board as immutable. A move through a unique link overwrites the board,
 // since nobody else can see it, and only a move through a shared link makes a copy.
+//
+// Before you change a proof: an importer proves some of this package's claims again, from just the
+// code that it builds, so a proof that passes here can fail there. In particular, code that only an
+// importer's claim calls can't rely on a `proved require`. Run test/every_call.sh and
+// test/own_claims.sh, which prove an importer for each call.
 
 pub module
 
@@ -66,10 +71,10 @@ fn Link.address(self) -> Int { Int(@bits >> 1) }
 // This leaves room for the address of any slot.
 type FirstAddress = Int where 0 <= it <= Int.max_value() - max_capacity
 
-// A heap starts at one of this many addresses, at random, so that another heap's links almost never
-// fall among its own. A marker accepts the most addresses, up to 2^33, which makes the odds 1 in
-// 2^29 at worst. The other half of the addresses are left for sweeps and emptyings.
-const start_count = 1 << 62
+// A new heap's first address, its origin, is one of this many, at random. So another heap's links
+// almost never fall among its own. A marker accepts the most addresses, up to 2^33, which makes the
+// odds 1 in 2^29 at worst. The other half of the addresses are left for sweeps and emptyings.
+const origin_count = 1 << 62
 
 // The type is unique, because a link would be live in both copies of a heap.
 pub unique type HeapOf<S: Storage> {
@@ -109,8 +114,8 @@ pub unique type HeapOf<S: Storage> {
     @first_address
       == old @first_address + if @sweep_count == old @sweep_count { 0 } else { @capacity() }
   }
-  // So its addresses follow from where it started and how often it has been swept.
-  claim every pub method except [make_empty] { @start() == (old self).start() }
+  // So its addresses follow from its origin and how often it has been swept.
+  claim every pub method except [make_empty] { @origin() == (old self).origin() }
   // A retired link never comes back.
   claim every pub method {
     every other: Link {
@@ -121,24 +126,21 @@ pub unique type HeapOf<S: Storage> {
 // Makes an empty heap of 4x4 boards, which takes all of its memory now. Only making a heap uses
 // Random, so make the heaps for parallel jobs before the jobs begin.
 pub fn HeapOf.new(capacity: Capacity) -> BoardHeap uses Random {
-  claim result.is_sound() and result.capacity() == capacity and result.free_count == capacity
+  claim result.is_new(capacity)
+  claim any Random.below(count) returned drawn { result.has_random_origin(count, drawn) }
+
+  // The prover calls this empty, since no BoardHeap has another shape. It's here so that the proof
+  // fails if PackedStorage ever says otherwise.
   claim result.shape().rows() == 4 and result.shape().columns() == 4
-
-  // It has at least half of the addresses ahead of it.
-  claim result.first_address < 1 << 62
-
-  // It starts at a number that it draws for itself, out of 2^62.
-  claim any Random.below(count) returned drawn { count == 1 << 62 and result.start() == drawn }
 
   empty_heap(new_packed_storage(capacity))
 }
 
 // The same as new, for boards of this shape.
 pub fn HeapOf.for_shape(shape: Shape, capacity: Capacity) -> ShapedHeap uses Random {
-  claim result.is_sound() and result.capacity() == capacity and result.free_count == capacity
+  claim result.is_new(capacity)
+  claim any Random.below(count) returned drawn { result.has_random_origin(count, drawn) }
   claim result.shape() == shape
-  claim result.first_address < 1 << 62
-  claim any Random.below(count) returned drawn { count == 1 << 62 and result.start() == drawn }
 
   empty_heap(new_byte_storage(shape, capacity))
 }
@@ -147,7 +149,7 @@ fn empty_heap<S: Storage>(take storage: S) -> HeapOf<S> {
   capacity = storage.size()
   HeapOf {
     storage,
-    first_address: Random.below(start_count),
+    first_address: Random.below(origin_count),
     free_slots: FreeSlots.new(capacity),
     free_count: capacity,
   }
@@ -162,10 +164,10 @@ pub fn HeapOf.shape(self) -> Shape { @storage.shape() }
 // a link that isn't live is a bug in the caller, and panics. Another heap's link passes less than
 // one time in a billion.
 pub fn HeapOf.is_live(self, link: Link) -> Bool {
-  // Given a link and a number of sweeps, only one start for each slot makes the link live.
-  spec highest_start = link.address() - @sweep_count * @capacity()
+  // Given a link and a number of sweeps, only one origin for each slot makes the link live.
+  spec highest_origin = link.address() - @sweep_count * @capacity()
 
-  claim result == (highest_start - @capacity() < @start() <= highest_start)
+  claim result == (highest_origin - @capacity() < @origin() <= highest_origin)
 
   @storage.has_slot(link.address() - @first_address)
 }
@@ -200,6 +202,9 @@ pub inline fn HeapOf.add(edit self, start: S.Board) -> Link fails Refusal {
 // A copy of the link's board. To read it without one, use tile and blank.
 pub fn HeapOf.board(self, link: Link) -> S.Board {
   claim @is_live(link)
+
+  // The prover calls this empty for a BoardHeap, where everything is 4x4. It's here for a
+  // ShapedHeap, whose boards each carry a shape.
   claim S.shape_of(result) == @shape()
 
   @storage.board(@slot_of(link))
@@ -309,7 +314,9 @@ pub inline fn HeapOf.drop(edit self, take link: Link) {
 
   slot = @slot_of(link)
   if link.is_unique() {
-    if @free_count == @capacity() { panic("the link is from another heap") }
+    // slot_of has already refused other heaps' links. But if one got through by chance, it may free
+    // a slot twice, and free_count still mustn't pass the capacity.
+    if @free_count == @capacity() { panic("every slot is already free") }
     @free_slots.push(u32(slot))
     @free_count += 1
   }
@@ -338,6 +345,8 @@ pub fn HeapOf.sweep(edit self, edit live: [Link]) {
     if (old self).is_live(other) { @is_retired(other) }
   }
 
+  // A passing `stet prove` lists these invariants as not proved, for the files that don't build
+  // this code. proved.stet builds it, and its proof fails if they don't hold.
   @sweep_with(
     (edit marker) => for done, edit link in live {
       // The links that are done have their new addresses, and the rest are as they were.
@@ -391,10 +400,10 @@ pub fn HeapOf.make_empty(edit self) uses nothing {
     if (old self).is_live(other) { @is_retired(other) }
   }
 
-  // It uses up as many addresses as a sweep. So how far its start moves doesn't depend on where
+  // It uses up as many addresses as a sweep. So how far its origin moves doesn't depend on where
   // that was, and another heap's link is no likelier to get through than before.
   claim @first_address == old @first_address + @capacity()
-  claim @start() == (old self).start() + (old @sweep_count + 1) * @capacity()
+  claim @origin() == (old self).origin() + (old @sweep_count + 1) * @capacity()
 
   @first_address += @capacity()
   @free_slots.free_all()
@@ -459,7 +468,7 @@ fn HeapOf.slot_of(self, link: Link) -> Int {
 spec fn HeapOf.boards(self) -> [S.Board] { @storage.boards() }
 
 // The first address that the heap had when it was new, or was last emptied.
-spec fn HeapOf.start(self) -> Int { @first_address - @sweep_count * @capacity() }
+spec fn HeapOf.origin(self) -> Int { @first_address - @sweep_count * @capacity() }
 
 internal spec fn HeapOf.slot(self, link: Link) -> Int { link.address() - @first_address }
 
@@ -479,6 +488,16 @@ internal spec fn HeapOf.holds(self, link: Link) -> Bool {
 // twice.
 internal spec fn HeapOf.is_sound(self) -> Bool {
   @free_count == @free_slots.count() and @free_slots.holds_each_once()
+}
+
+// Every slot is free, and the heap has at least half of the addresses ahead of it.
+spec fn HeapOf.is_new(self, capacity: Int) -> Bool {
+  @is_sound() and @capacity() == capacity and @free_count == capacity and @first_address < 1 << 62
+}
+
+// Its origin is a number that it drew for itself, out of 2^62.
+spec fn HeapOf.has_random_origin(self, count: Int, drawn: Int) -> Bool {
+  count == 1 << 62 and @origin() == drawn
 }
 
 // The next call can't overflow a counter, or run out of addresses.

@@ -214,8 +214,8 @@ test "an empty heap won't free a slot for another heap's link that gets through 
 }
 
 test "heaps accept their own links wherever they start, even if that's the same place" {
-  start = each(0, start_count - 1)
-  for _ in 0..2 { Random.below.answer_next(start) }
+  origin = each(0, origin_count - 1)
+  for _ in 0..2 { Random.below.answer_next(origin) }
   var heaps = List.filled_by(2, _ => BoardHeap.new(2))
   for edit heap in heaps {
     var links: List<Link> = [heap.add(solved)]

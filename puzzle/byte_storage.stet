@@ -39,20 +39,20 @@ pub fn new_byte_storage(shape: Shape, size: Capacity) -> ByteStorage {
 fn write(edit tiles: [u8], slot: Size, board: [u8]) {
   claim is_in_slot(tiles, slot, board) and differs_only_in(tiles, old tiles, slot, board.size)
 
-  start = slot * board.size
-  tiles[start..start + board.size].copy_from(board)
+  offset = slot * board.size
+  tiles[offset..offset + board.size].copy_from(board)
 }
 
-// Where a slot's tiles begin.
-fn ByteStorage.start(self, slot: Size) -> Int { slot * @layout.cell_count() }
+// Where a slot's bytes begin in `tiles`.
+fn ByteStorage.offset_of(self, slot: Size) -> Int { slot * @layout.cell_count() }
 
 // An importer's claim may call this when its code doesn't, and then it can't rely on any `proved
 // require`. So this is apart from `board`, which has the trait's, and it has a plain one.
 fn ByteStorage.board_in(self, slot: Size) -> ShapedBoard {
   require slot < @size()
 
-  start = @start(slot)
-  tiles = copy @tiles[start..start + @layout.cell_count()]
+  offset = @offset_of(slot)
+  tiles = copy @tiles[offset..offset + @layout.cell_count()]
   ShapedBoard { layout: @layout, tiles, blank_cell: @blanks[slot] }
 }
 
@@ -76,7 +76,7 @@ pub ByteStorage is Storage {
   fn tile(self, slot: Size, cell: Int) -> ShapedTile {
     claim result == @values[slot].tile(cell)
 
-    @tiles[@start(slot) + cell]
+    @tiles[@offset_of(slot) + cell]
   }
 
   fn blank(self, slot: Size) -> ShapedCell { @blanks[slot] }
@@ -100,9 +100,9 @@ pub ByteStorage is Storage {
     count = @layout.cell_count()
     blank = @blanks[from]
     @blanks[to] = u8(target)
-    start = to * count
-    if from != to { @tiles.copy_items(from * count, start, count) }
-    @tiles[start..start + count].swap(blank, target)
+    offset = to * count
+    if from != to { @tiles.copy_items(from * count, offset, count) }
+    @tiles[offset..offset + count].swap(blank, target)
     @values = proof_only(@values.with_item_at(to, with_blank_in(@values[from], target)))
 
     // So other_slots_stay applies to every other board.
@@ -126,8 +126,8 @@ pub ByteStorage is Storage {
 spec fn is_in_slot(tiles: [u8], slot: Int, board: [u8]) -> Bool {
   opaque
 
-  start = slot * board.size
-  0 <= start <= tiles.size - board.size and tiles[start..start + board.size] == board
+  offset = slot * board.size
+  0 <= offset <= tiles.size - board.size and tiles[offset..offset + board.size] == board
 }
 
 // The tiles are the same outside one slot, where each slot has `count` of them.

@@ -27,8 +27,11 @@ END
 }
 
 try_kind() {
-  heap=$1 board=$2
+  heap=$1 board=$2 making=$3
 
+  proves 'new(board: Board, capacity: puzzleheap.Capacity) -> Heap uses Random' \
+    'result.capacity() == capacity and result.free_count == capacity and result.shape() == board.shape()' \
+    "_ = board; puzzleheap.$heap.$making"
   proves 'add(edit heap: Heap, start: Board) -> Link fails Refusal' \
     'if succeeds { heap.board(result) == start and heap.tile(result, 0) == start.tile(0) }' \
     'heap.add(start)'
@@ -61,5 +64,5 @@ try_kind() {
     'heap.make_empty()'
 }
 
-try_kind BoardHeap Board
-try_kind ShapedHeap ShapedBoard
+try_kind BoardHeap Board 'new(capacity)'
+try_kind ShapedHeap ShapedBoard 'for_shape(board.shape(), capacity)'
