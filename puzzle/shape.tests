@@ -1,4 +1,4 @@
-import ../tests/refusals { is_refused }
+import ../test/refusals { is_refused }
 import ./plain
 
 test "a shape has 2 to 16 rows and columns" {
