@@ -1,5 +1,4 @@
-import sim
-import tasks
+import ./test/refusals { Use, is_refused, panics, use_link }
 
 const solved = Board.solved()
 
@@ -123,8 +122,6 @@ test "keeping a link twice is the same as keeping it once" {
   expect heap.board(link) == after([:up]) and link.is_unique() and heap.free_count == 1
 }
 
-type Use = read_board | read_tile | read_blank | duplicate | move | drop | keep | sweep
-
 // Uses a link after some sweeps. If they left it out, another board has taken its slot.
 fn use_after_sweeps(use: Use, sweep_count: Size, is_kept: Bool) {
   var heap = BoardHeap.new(1), link = heap.add(solved)
@@ -133,27 +130,13 @@ fn use_after_sweeps(use: Use, sweep_count: Size, is_kept: Bool) {
   }
 
   if not is_kept { _ = heap.add(after([:up])) }
-  match use {
-    :read_board => _ = heap.board(link)
-    :read_tile => _ = heap.tile(link, 0)
-    :read_blank => _ = heap.blank(link)
-    :duplicate => _ = heap.duplicate(edit link)
-    :move => heap.move(edit link, :left)
-    :drop => heap.drop(link)
-    :keep => heap.sweep_with((edit marker) => marker.keep(edit link))
-    :sweep => {
-      var links: List<Link> = [link]
-      heap.sweep(edit links)
-    }
-  }
+  use_link(use, edit heap, link)
 }
 
 test "a link that a sweep left out panics, and can't reach its slot's next board" {
   (use, count) = (each(Use.all), each(1, 2))
   expect use_after_sweeps(use, count, true) succeeds
-
-  sim.allow_panics(1)
-  expect tasks.isolated(() => use_after_sweeps(use, count, false)) fails tasks.StopReport { .. }
+  expect is_refused(() => use_after_sweeps(use, count, false))
 }
 
 test "two heaps can be swept at once, and each keeps its own boards" {
@@ -170,47 +153,37 @@ test "two heaps can be swept at once, and each keeps its own boards" {
   expect first.board(in_first) == after([:up]) and second.board(in_second) == after([:left])
 }
 
-// Sweeps a heap that has addresses left for two more sweeps.
-fn sweep_near_last_address(sweep_count: Size) {
+// It has addresses left for two more sweeps or emptyings.
+fn heap_near_last_address() -> BoardHeap {
   var heap = BoardHeap.new(3)
   heap.first_address = Int.max_value() - max_capacity - 2 * 3
-  var link = heap.add(after([:up]))
-  for _ in 0..sweep_count { heap.sweep_with((edit marker) => marker.keep(edit link)) }
-  expect link.is_unique() and heap.board(link) == after([:up])
+  heap
 }
 
 test "a heap that runs out of addresses panics, and doesn't use old ones again" {
-  sweep_near_last_address(2)
-
-  sim.allow_panics(1)
-  expect tasks.isolated(() => sweep_near_last_address(3)) fails tasks.StopReport { .. }
-}
-
-// Empties a heap that has addresses left for two more emptyings.
-fn empty_near_last_address(count: Size) {
-  var heap = BoardHeap.new(3)
-  heap.first_address = Int.max_value() - max_capacity - 2 * 3
-  link = heap.add(solved)
-  for _ in 0..count { heap.make_empty() }
-  expect heap.free_count == 3 and not heap.is_live(link)
+  count = each(2, 3)
+  expect (count == 3) == panics(() => {
+    var heap = heap_near_last_address(), link = heap.add(after([:up]))
+    for _ in 0..count { heap.sweep_with((edit marker) => marker.keep(edit link)) }
+    expect link.is_unique() and heap.board(link) == after([:up])
+  })
 }
 
 test "emptying doesn't use old addresses again either, and panics when they run out" {
-  empty_near_last_address(2)
-
-  sim.allow_panics(1)
-  expect tasks.isolated(() => empty_near_last_address(3)) fails tasks.StopReport { .. }
-}
-
-fn drop_in_another_heap() {
-  var maker = BoardHeap.new(1), empty = BoardHeap.new(1)
-  empty.first_address = maker.first_address
-  empty.drop(maker.add(solved))
+  count = each(2, 3)
+  expect (count == 3) == panics(() => {
+    var heap = heap_near_last_address(), link = heap.add(solved)
+    for _ in 0..count { heap.make_empty() }
+    expect heap.free_count == 3 and not heap.is_live(link)
+  })
 }
 
 test "an empty heap won't free a slot for another heap's link that gets through by chance" {
-  sim.allow_panics(1)
-  expect tasks.isolated(() => drop_in_another_heap()) fails tasks.StopReport { .. }
+  expect panics(() => {
+    var maker = BoardHeap.new(1), empty = BoardHeap.new(1)
+    empty.first_address = maker.first_address
+    empty.drop(maker.add(solved))
+  })
 }
 
 test "heaps accept their own links wherever they start, even if that's the same place" {

@@ -1,5 +1,4 @@
-import sim
-import tasks
+import ../test/refusals { panics }
 import ./plain
 
 const in_order: List<Int> = [1, 2, 3, 4, 5, 6, 7, 8, 9, 10, 11, 12, 13, 14, 15, 0]
@@ -13,8 +12,7 @@ test "a board prints as four rows" {
 
 test "asking for a cell that a board doesn't have panics" {
   cell: Int = each(-1, 16, 256, Int.max_value())
-  sim.allow_panics(1)
-  expect tasks.isolated(() => Board.solved().tile(cell)) fails tasks.StopReport { .. }
+  expect panics(() => _ = Board.solved().tile(cell))
 }
 
 test "a board needs sixteen tiles" {
