@@ -1,4 +1,4 @@
-import ./puzzle/plain { shape_of }
+import ./puzzle/plain { solved_board }
 
 fn every_kind_of_step<B: Copy + Owned>(solved: B) -> List<Step<B>> {
   [
@@ -29,9 +29,9 @@ test "a run takes every kind of step" {
 }
 
 test "a run of another shape takes every kind of step" {
-  solved = ShapedBoard.solved(shape_of(3, 5))
+  solved = solved_board(3, 5)
   var steps = every_kind_of_step(solved)
-  steps.push(:add(ShapedBoard.solved(shape_of(5, 3))))
+  steps.push(:add(solved_board(5, 3)))
   world = run_shaped(solved.shape(), 4, steps)
   expect world.links.size == 1 and world.retired.size == 1 and not world.retired[0].is_unique()
   expect world.heap.board(world.links[0]) == solved.moved(:up)?.moved(:left)

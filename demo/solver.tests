@@ -2,8 +2,6 @@ import random
 import unix { FakeStderr, Stderr }
 import ../puzzle/plain
 
-const solved: List<Int> = [1, 2, 3, 4, 5, 6, 7, 8, 9, 10, 11, 12, 13, 14, 15, 0]
-
 fn played(start: [Int], moves: [Direction], shape: Shape = Shape.four_by_four()) -> List<Int>? {
   var tiles = copy start
   for direction in moves { tiles = try plain.moved(tiles, direction, shape) }
@@ -11,15 +9,22 @@ fn played(start: [Int], moves: [Direction], shape: Shape = Shape.four_by_four())
 }
 
 // Walks away from the solved board at random, without undoing the last move.
-fn scrambled(seed: u64, move_count: Int) -> List<Int> {
-  var tiles = copy solved, before = copy solved, rng = random.new(seed), made = 0
+fn scrambled(seed: u64, move_count: Int, shape: Shape = Shape.four_by_four()) -> List<Int> {
+  var tiles = plain.solved(shape), before = plain.solved(shape), rng = random.new(seed), made = 0
   while made < move_count {
-    next = plain.moved(tiles, Direction.all[rng.below(4)]) else continue
+    next = plain.moved(tiles, Direction.all[rng.below(4)], shape) else continue
     if next == before { continue }
     before = replace(edit tiles, next)
     made += 1
   }
 
+  tiles
+}
+
+// Exchanges two tiles, neither of which is the blank.
+fn with_two_exchanged(take tiles: List<Int>) -> List<Int> {
+  at = if tiles[..2].has(0) { 2 } else { 0 }
+  tiles.swap(at, at + 1)
   tiles
 }
 
@@ -48,7 +53,7 @@ fn lengths_within(limit: Int, shape: Shape) -> Map<List<Int>, Int> {
 test "every board within nine moves gets as short a solution as a breadth-first search finds" {
   for tiles, length in lengths_within(9, Shape.four_by_four()) {
     solution = solve(plain.board_of(tiles), 16)
-    expect solution.moves.size == length and played(tiles, solution.moves) == solved
+    expect solution.moves.size == length and played(tiles, solution.moves) == plain.solved()
   }
 }
 
@@ -86,18 +91,10 @@ test "every board of up to six cells is either solved in the fewest moves, or ri
 
 test "at each shape, a scrambled board can be solved, but not with two tiles exchanged" {
   shape = plain.shape_of(each(2..=16), each(2..=16))
-  var tiles = plain.solved(shape), rng = random.new(shape.cell_count())
-  for _ in 0..4 {
-    for _ in 0..100 {
-      tiles = plain.moved(tiles, Direction.all[rng.below(4)], shape) else continue
-    }
-
+  for move_count in [100, 201, 302, 403] {
+    tiles = scrambled(u64(shape.cell_count()), move_count, shape)
     expect is_solvable(plain.shaped_board_of(shape, tiles))
-
-    var exchanged = copy tiles
-    at = if tiles[..2].has(0) { 2 } else { 0 }
-    exchanged.swap(at, at + 1)
-    expect not is_solvable(plain.shaped_board_of(shape, exchanged))
+    expect not is_solvable(plain.shaped_board_of(shape, with_two_exchanged(tiles)))
   }
 }
 
@@ -123,14 +120,14 @@ test "both kinds of heap give the same solution and counts at 4x4" (seed: u64) {
 test "a heap with one slot more than the solution has moves gives the same answer" (seed: u64) {
   tiles = scrambled(seed, 26)
   roomy = solve(plain.board_of(tiles))
-  expect roomy.moves.size <= 26 and played(tiles, roomy.moves) == solved
+  expect roomy.moves.size <= 26 and played(tiles, roomy.moves) == plain.solved()
 
   tight = solve(plain.board_of(tiles), roomy.moves.size + 1)
   expect tight == Solution { ..roomy, sweep_count: tight.sweep_count }
 }
 
 test "forced moves copy nothing" {
-  tiles = played(solved, [:up, :up, :left]) else panic("the moves are legal")
+  tiles = played(plain.solved(), [:up, :up, :left]) else panic("the moves are legal")
   expect solve(plain.board_of(tiles), 1) == Solution {
     moves: [:right, :down, :down],
     moves_in_place: 3,
@@ -144,12 +141,9 @@ test "a heap that's too small is reported" {
 }
 
 test "a board with two tiles exchanged is refused" (seed: u64) {
-  var tiles = scrambled(seed, 100)
+  tiles = scrambled(seed, 100)
   expect is_solvable(ShapedBoard.from_board(plain.board_of(tiles)))
-
-  at = if tiles[..2].has(0) { 2 } else { 0 }
-  tiles.swap(at, at + 1)
-  expect solve(plain.board_of(tiles)) fails Unsolvable {}
+  expect solve(plain.board_of(with_two_exchanged(tiles))) fails Unsolvable {}
 }
 
 // The sum of each tile's steps from its home.
@@ -196,11 +190,8 @@ fn plain_reports(shape: Shape, tiles: [Int], solution: Solution, interval: Int) 
 test "a search reports each multiple of its interval, and the length it's looking for" (seed: u64) {
   (rows, columns) = each((2, 3), (3, 3), (4, 4), (5, 2), (2, 16))
   shape = plain.shape_of(rows, columns)
-  var tiles = plain.solved(shape), rng = random.new(seed)
-  for _ in 0..60 {
-    tiles = plain.moved(tiles, Direction.all[rng.below(4)], shape) else continue
-  }
-
+  var rng = random.new(seed)
+  tiles = scrambled(seed, rng.below(31), shape)
   interval = 1 + rng.below(8)
   var stderr = FakeStderr.new()
   solution = with Stderr = edit stderr {

@@ -1,9 +1,7 @@
 import ../test/refusals { panics }
 import ./plain
 
-const in_order: List<Int> = [1, 2, 3, 4, 5, 6, 7, 8, 9, 10, 11, 12, 13, 14, 15, 0]
-
-expect Board.of(in_order) == Board.solved()
+expect Board.of(plain.solved()) == Board.solved()
 
 test "a board prints as four rows" {
   board = Board.solved().moved(:up) else panic("the blank is in the bottom row")
@@ -16,12 +14,12 @@ test "asking for a cell that a board doesn't have panics" {
 }
 
 test "a board needs sixteen tiles" {
-  expect Board.of(in_order[..each(0..16)]) is none
-  expect Board.of(in_order + [0]) is none
+  expect Board.of(plain.solved()[..each(0..16)]) is none
+  expect Board.of(plain.solved() + [0]) is none
 }
 
 test "a tile that's repeated or out of range is refused" {
-  var tiles = copy in_order
+  var tiles = plain.solved()
   tiles[each(1..16)] = each(1, -1, 16, Int.min_value(), Int.max_value())
   expect Board.of(tiles) is none
 }
@@ -42,7 +40,7 @@ test "a board agrees with a list of tiles, wherever the blank is" (seed: u64) {
 
 test "a step leads where the plain move takes the blank" {
   (cell, direction) = (each(0..16), each(Direction.all))
-  var tiles = copy in_order
+  var tiles = plain.solved()
   tiles.swap(cell, 15)
   expect direction.step_from(cell) == plain.moved(tiles, direction).map(after => blank_of(after))
 }

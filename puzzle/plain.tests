@@ -12,9 +12,11 @@ pub fn shape_of(rows: Int, columns: Int) -> Shape {
   Shape.of(rows, columns) else panic("the sides are 2 to 16")
 }
 
-pub fn solved(shape: Shape) -> List<Int> {
+pub fn solved(shape: Shape = four_by_four) -> List<Int> {
   List.filled_by(shape.cell_count(), cell => (cell + 1) % shape.cell_count())
 }
+
+expect solved() == [1, 2, 3, 4, 5, 6, 7, 8, 9, 10, 11, 12, 13, 14, 15, 0]
 
 pub fn shuffled(seed: u64, shape: Shape = four_by_four) -> List<Int> {
   var tiles = List.filled_by(shape.cell_count(), cell => cell), rng = random.new(seed)
@@ -53,4 +55,9 @@ pub fn shaped_tiles_of(board: ShapedBoard) -> List<Int> {
 
 pub fn shaped_board_of(shape: Shape, tiles: [Int]) -> ShapedBoard {
   ShapedBoard.of(shape, tiles) else panic("the tiles are those of the shape")
+}
+
+// This is the package's own solved board. shaped_board.tests compares it with `solved`.
+pub fn solved_board(rows: Int, columns: Int) -> ShapedBoard {
+  ShapedBoard.solved(shape_of(rows, columns))
 }

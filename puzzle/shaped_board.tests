@@ -1,7 +1,5 @@
 import ../puzzleheap { Side }
-import ./plain { shape_of, shaped_board_of, shaped_tiles_of }
-
-fn solved(rows: Int, columns: Int) -> ShapedBoard { ShapedBoard.solved(shape_of(rows, columns)) }
+import ./plain { shape_of, shaped_board_of, shaped_tiles_of, solved_board }
 
 test "each shape's solved board has its tiles in order, and the blank last" {
   shape = shape_of(each(2..=16), each(2..=16))
@@ -9,9 +7,9 @@ test "each shape's solved board has its tiles in order, and the blank last" {
 }
 
 test "2x3 and 3x2 boards with the same tiles aren't equal, and move differently" {
-  (wide, tall) = (solved(2, 3), solved(3, 2))
+  (wide, tall) = (solved_board(2, 3), solved_board(3, 2))
   expect shaped_tiles_of(wide) == [1, 2, 3, 4, 5, 0] and shaped_tiles_of(tall) == [1, 2, 3, 4, 5, 0]
-  expect wide != tall and Set.of([wide, tall, solved(2, 3)]).size == 2
+  expect wide != tall and Set.of([wide, tall, solved_board(2, 3)]).size == 2
 
   wide_up = wide.moved(:up) else panic("the move is legal")
   expect shaped_tiles_of(wide_up) == [1, 2, 0, 4, 5, 3] and wide_up.moved(:up) is none
@@ -34,10 +32,10 @@ test "a tile that's out of range is refused, even if its lowest byte is the miss
 
 test "a board prints a row to a line, with cells as wide as its largest tile" {
   expect "{shaped_board_of(shape_of(2, 2), [2, 1, 3, 0])}" == "2 1\n3 ."
-  expect "{solved(2, 5)}" == "1 2 3 4 5\n6 7 8 9 ."
-  expect "{solved(10, 10)}".ends_with("\n91 92 93 94 95 96 97 98 99  .")
+  expect "{solved_board(2, 5)}" == "1 2 3 4 5\n6 7 8 9 ."
+  expect "{solved_board(10, 10)}".ends_with("\n91 92 93 94 95 96 97 98 99  .")
 
-  text = "{solved(11, 10)}"
+  text = "{solved_board(11, 10)}"
   lines = text.lines()
   expect lines.size == 11 and lines[10] == "101 102 103 104 105 106 107 108 109   ."
   expect lines[0] == "  1   2   3   4   5   6   7   8   9  10"

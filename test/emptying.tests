@@ -1,7 +1,7 @@
 // An emptied heap is as good as new.
 import parallel
 import puzzleheap { Board, BoardHeap, HeapOf, Link, ShapedBoard, ShapedHeap, Storage }
-import ../puzzle/plain { shape_of }
+import ../puzzle/plain { shape_of, solved_board }
 import ./refusals { Use, is_refused, use_link }
 
 const solved = Board.solved()
@@ -27,12 +27,12 @@ test "emptying a full heap frees every slot, and sets each count to 0" {
 }
 
 test "an emptied heap keeps its shape, and counts from 0" {
-  start = ShapedBoard.solved(shape_of(2, 3))
+  start = solved_board(2, 3)
   var heap = ShapedHeap.for_shape(shape_of(2, 3), 2)
   for _ in 0..2 { _ = heap.add(start) }
   heap.make_empty()
   expect heap.shape() == shape_of(2, 3)
-  expect heap.add(ShapedBoard.solved(shape_of(3, 2))) fails :wrong_shape
+  expect heap.add(solved_board(3, 2)) fails :wrong_shape
 
   var link = heap.add(start)
   heap.move(edit link, :up)
@@ -53,12 +53,12 @@ test "a heap of 0 can be emptied, and is still full" {
   shaped.make_empty()
   expect packed.free_count == 0 and shaped.free_count == 0
   expect packed.add(solved) fails :full
-  expect shaped.add(ShapedBoard.solved(shape_of(16, 16))) fails :full
+  expect shaped.add(solved_board(16, 16)) fails :full
 }
 
 test "a board that was read outlasts later moves and an emptying" {
   var heap = ShapedHeap.for_shape(shape_of(3, 3), 1)
-  var link = heap.add(ShapedBoard.solved(shape_of(3, 3)))
+  var link = heap.add(solved_board(3, 3))
   heap.move(edit link, :up)
   saved = heap.board(link)
   heap.move(edit link, :left)
@@ -82,7 +82,7 @@ fn different_boards(count: Size) -> List<ShapedBoard> {
 
 // Dropping this many links overflows the heap's stack of free slots, and leaves some on it.
 test "after emptying, each slot is handed out once, whether its link was dropped or lost" {
-  start = ShapedBoard.solved(shape_of(3, 3))
+  start = solved_board(3, 3)
   var heap = ShapedHeap.for_shape(start.shape(), 3000)
   earlier = List.filled_by(3000, _ => heap.add(start))
   for at, link in take earlier {

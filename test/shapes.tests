@@ -1,16 +1,14 @@
 // Heaps that are made for a shape.
 import puzzleheap { Board, BoardHeap, Direction, Link, Refusal, ShapedBoard, ShapedHeap }
-import ../puzzle/plain { shape_of }
+import ../puzzle/plain { shape_of, solved_board }
 import ./refusals { Use, is_refused, use_link }
-
-fn solved(rows: Int, columns: Int) -> ShapedBoard { ShapedBoard.solved(shape_of(rows, columns)) }
 
 fn tiles_at(heap: ShapedHeap, link: Link, cells: [Int]) -> List<Int> {
   cells.map(cell => Int(heap.tile(link, cell)))
 }
 
 test "a 5x5 board is moved in place, and then copied" {
-  var heap = ShapedHeap.for_shape(shape_of(5, 5), 2), first = heap.add(solved(5, 5))
+  var heap = ShapedHeap.for_shape(shape_of(5, 5), 2), first = heap.add(solved_board(5, 5))
   heap.move(edit first, :up)
   var second = heap.duplicate(edit first)
   heap.move(edit second, :left)
@@ -29,7 +27,8 @@ test "asking for a cell that a 5x5 board doesn't have panics, through a link or 
   (cell, at) = (each(0, 24, 25, 256, -1, Int.max_value()), each(0, 1))
   is_through_link = each(true, false)
   expect (0 <= cell < 25) != is_refused(() => {
-    var heap = ShapedHeap.for_shape(shape_of(5, 5), 2), links: List<Link> = [heap.add(solved(5, 5))]
+    var heap = ShapedHeap.for_shape(shape_of(5, 5), 2)
+    var links: List<Link> = [heap.add(solved_board(5, 5))]
     heap.move(edit links[0], :up)
     links.push(heap.duplicate(edit links[0]))
     heap.move(edit links[1], :left)
@@ -47,13 +46,18 @@ test "asking a 4x4 heap for a cell that its boards don't have panics" {
 }
 
 test "a board of another shape is refused for that, whether or not the heap is full" {
-  other = each(solved(8, 2), solved(4, 4), ShapedBoard.from_board(Board.solved()), solved(2, 2))
+  other = each(
+    solved_board(8, 2),
+    solved_board(4, 4),
+    ShapedBoard.from_board(Board.solved()),
+    solved_board(2, 2),
+  )
   var heap = ShapedHeap.for_shape(shape_of(2, 8), 1)
-  link = heap.add(solved(2, 8))
+  link = heap.add(solved_board(2, 8))
   expect heap.shape() == shape_of(2, 8)
-  expect heap.add(solved(2, 8)) fails :full
+  expect heap.add(solved_board(2, 8)) fails :full
   expect heap.add(other) fails :wrong_shape
-  expect heap.board(link) == solved(2, 8)
+  expect heap.board(link) == solved_board(2, 8)
 
   heap.drop(link)
   expect heap.add(other) fails :wrong_shape
@@ -63,7 +67,7 @@ test "a board of another shape is refused for that, whether or not the heap is f
 expect "{Refusal.wrong_shape}" == "the board isn't of the heap's shape"
 
 test "a 16x16 blank crosses its board, and leaves the boards on either side alone" {
-  start = solved(16, 16)
+  start = solved_board(16, 16)
   var heap = ShapedHeap.for_shape(start.shape(), 3)
   var links = List.filled_by(3, _ => heap.add(start))
   for _ in 0..15 { heap.move(edit links[1], :up) }
@@ -85,9 +89,9 @@ test "each call refuses a retired link, and one from a heap of another kind" {
   (use, is_retired) = (each(Use.all), each(true, false))
   expect is_refused(() => {
     var heap = ShapedHeap.for_shape(shape_of(3, 5), 1), other = BoardHeap.new(1)
-    link = if is_retired { heap.add(solved(3, 5)) } else { other.add(Board.solved()) }
+    link = if is_retired { heap.add(solved_board(3, 5)) } else { other.add(Board.solved()) }
     heap.sweep_with(_ => {})
-    own = heap.add(solved(3, 5))
+    own = heap.add(solved_board(3, 5))
     use_link(use, edit heap, link, [own])
   })
 }
@@ -95,7 +99,7 @@ test "each call refuses a retired link, and one from a heap of another kind" {
 test "the last link to a shared board stays shared through a sweep, so its next move copies" {
   capacity = each(1, 2)
   var heap = ShapedHeap.for_shape(shape_of(2, 3), capacity)
-  var links: List<Link> = [heap.add(solved(2, 3))]
+  var links: List<Link> = [heap.add(solved_board(2, 3))]
   heap.drop(heap.duplicate(edit links[0]))
   heap.sweep(edit links)
   expect not links[0].is_unique() and heap.free_count == capacity - 1
@@ -114,7 +118,7 @@ test "the last link to a shared board stays shared through a sweep, so its next 
 
 test "a breadth-first search finds the eight puzzle's 181,440 boards, up to 31 moves away" {
   set_time_limit(120s)
-  start = solved(3, 3)
+  start = solved_board(3, 3)
   var heap = ShapedHeap.for_shape(start.shape(), 100_000), seen = Set.of([start])
   var level: List<Link> = [heap.add(start)], farthest = 0
   loop {
@@ -149,7 +153,7 @@ test "a breadth-first search finds the eight puzzle's 181,440 boards, up to 31 m
 }
 
 test "a 2x3 heap can have room for 6 million boards" {
-  var heap = ShapedHeap.for_shape(shape_of(2, 3), 6_000_000), link = heap.add(solved(2, 3))
+  var heap = ShapedHeap.for_shape(shape_of(2, 3), 6_000_000), link = heap.add(solved_board(2, 3))
   heap.move(edit link, :up)
   expect heap.blank(link) == 2 and heap.tile(link, 5) == 3 and heap.free_count == 5_999_999
 }
