@@ -1,5 +1,5 @@
-// Runs the heap beside a plain model in which every move copies, and compares them after each step.
-import clock { FakeRandom }
+// Runs one heap beside a plain model in which every move copies, and compares them after each step.
+// several_heaps.tests uses the same model for each of its heaps.
 import puzzleheap {
   Board, BoardHeap, Capacity, Direction, HeapOf, Link, Shape, ShapedBoard, ShapedHeap, Side,
   Storage,
@@ -8,10 +8,9 @@ import random
 import ../puzzle/packed_storage { PackedStorage }
 import ../puzzle/plain
 import ../puzzle/shaped_board { ByteStorage }
-import ./refusals { Use, is_refused, use_link }
 
 // A step's u8 picks one of the holders.
-type Step =
+pub type Step =
   | add(u64)
   | duplicate(u8)
   | move(u8, Direction)
@@ -25,19 +24,19 @@ type Step =
 data Holder { tiles: List<Int>, board_id: Int, is_unique: Bool }
 
 // How to make each kind of heap, and to make and read its boards.
-trait Modeled: Storage {
+pub trait Modeled: Storage {
   new_heap(shape: Shape, capacity: Capacity) -> HeapOf<Self>
   board_of(shape: Shape, tiles: [Int]) -> Self.Board
   tiles_of(board: Self.Board) -> List<Int>
 }
 
-PackedStorage is Modeled {
+pub PackedStorage is Modeled {
   fn new_heap(_shape: Shape, capacity: Capacity) -> BoardHeap { BoardHeap.new(capacity) }
   fn board_of(_shape: Shape, tiles: [Int]) -> Board { plain.board_of(tiles) }
   fn tiles_of(board: Board) -> List<Int> { plain.tiles_of(board) }
 }
 
-ByteStorage is Modeled {
+pub ByteStorage is Modeled {
   fn new_heap(shape: Shape, capacity: Capacity) -> ShapedHeap {
     ShapedHeap.for_shape(shape, capacity)
   }
@@ -46,10 +45,10 @@ ByteStorage is Modeled {
   fn tiles_of(board: ShapedBoard) -> List<Int> { plain.shaped_tiles_of(board) }
 }
 
-type World<S: Modeled> {
-  heap: HeapOf<S>,
-  links: List<Link> = [],
-  retired: List<Link> = [],
+pub type World<S: Modeled> {
+  pub heap: HeapOf<S>,
+  pub links: List<Link> = [],
+  pub retired: List<Link> = [],
 
   // The model, where holders[i] stands for links[i].
   shape: Shape,
@@ -62,7 +61,7 @@ type World<S: Modeled> {
   sweep_count: Int = 0,
 }
 
-fn World.new(capacity: Capacity, shape: Shape = Shape.four_by_four()) -> World<S> {
+pub fn World.new(capacity: Capacity, shape: Shape = Shape.four_by_four()) -> World<S> {
   World { heap: S.new_heap(shape, capacity), shape, capacity }
 }
 
@@ -143,7 +142,7 @@ fn World.pick(self, pick: u8) -> Int? {
   if @holders.is_empty() { none } else { Int(pick) % @holders.size }
 }
 
-fn World.take_step(edit self, step: Step) {
+pub fn World.take_step(edit self, step: Step) {
   match step {
     :add(seed) => @add(plain.shuffled(seed, @shape))
     :duplicate(pick) => if @pick(pick) is some(at) { @duplicate(at) }
@@ -162,7 +161,7 @@ fn World.take_step(edit self, step: Step) {
   @compare()
 }
 
-fn World.compare(self) {
+pub fn World.compare(self) {
   for at, holder in @holders {
     expect S.tiles_of(@heap.board(@links[at])) == holder.tiles
     expect @heap.board(@links[at]) == S.board_of(@shape, holder.tiles)
@@ -186,7 +185,7 @@ fn World.fill_up(edit self) {
   while not @is_full() { @take_step(:add(u64(@next_id))) }
 }
 
-type SmallCapacity = u8 where it <= 6
+pub type SmallCapacity = u8 where it <= 6
 
 test "the heap agrees with the model" (capacity: SmallCapacity, steps: List<Step>) {
   var world = World<PackedStorage>.new(capacity)
@@ -281,85 +280,4 @@ test "the heap agrees with the model through a wide search" {
   }
 
   expect world.heap.sweep_count > 0
-}
-
-const heap_count = 3
-
-type HeapIndex = Int where 0 <= it < heap_count
-type Event = step(HeapIndex, Step) | replace(HeapIndex, SmallCapacity)
-
-// Several heaps, each beside its own model. The orphans are the links of heaps that were replaced.
-type Worlds<S: Modeled> { all: List<World<S>>, orphans: List<Link> = [] }
-
-// Each heap starts with a board, so that even a short run has links to mix up.
-fn world_with_a_board<S: Modeled>(capacity: SmallCapacity, shape: Shape) -> World<S> {
-  var world = World<S>.new(capacity, shape)
-  world.take_step(:add(0))
-  world
-}
-
-fn Worlds.after(
-  shape: Shape,
-  capacities: [SmallCapacity; heap_count],
-  events: [Event],
-) -> Worlds<S> {
-  var worlds = Worlds { all: capacities.map(capacity => world_with_a_board<S>(capacity, shape)) }
-  for event in events {
-    match event {
-      :step(at, step) => worlds.all[at].take_step(step)
-      :replace(at, capacity) => worlds.replace_heap(at, capacity)
-    }
-
-    worlds.compare()
-  }
-
-  worlds
-}
-
-fn Worlds.replace_heap(edit self, at: Int, capacity: SmallCapacity) {
-  fresh = world_with_a_board<S>(capacity, @all[at].shape)
-  World { links, retired, .. } = replace(edit @all[at], fresh)
-  @orphans.append(links)
-  @orphans.append(retired)
-}
-
-fn Worlds.compare(self) {
-  for at, world in @all {
-    world.compare()
-    expect not @orphans.any(link => world.heap.is_live(link))
-    for other_at, other in @all {
-      expect other.links.all(link => world.heap.is_live(link) == (other_at == at))
-      expect not other.retired.any(link => world.heap.is_live(link))
-    }
-  }
-}
-
-// Gives the first heap one of the links that it didn't make.
-fn Worlds.mix_up(take self, pick: u8, use: Use) {
-  for at in 1..heap_count { @replace_heap(at, 1) }
-  if @orphans.is_empty() { @replace_heap(1, 1) }  // No other had any room.
-  link = @orphans.remove(Int(pick) % @orphans.size)
-  var first = @all.remove(0)
-  use_link(use, edit first.heap, link, take first.links)
-}
-
-test "a link is live only in the heap that made it, and every call of another refuses it" (
-  seed: u64,
-  rows: Side,
-  columns: Side,
-  capacities: [SmallCapacity; heap_count],
-  events: List<Event>,
-  pick: u8,
-  use: Use,
-) {
-  // Left to itself, a generated test answers Random with numbers that are mostly small, or equal.
-  with Random = FakeRandom { seed } {
-    expect is_refused(
-      () => Worlds<PackedStorage>.after(Shape.four_by_four(), capacities, events).mix_up(pick, use)
-    )
-    expect is_refused(
-      () => Worlds<ByteStorage>.after(plain.shape_of(rows, columns), capacities, events)
-        .mix_up(pick, use)
-    )
-  }
 }

@@ -1,6 +1,9 @@
 // A link is live only in the heap that made it, and any other heap refuses it.
+import clock { FakeRandom }
 import parallel
-import puzzleheap { Board, BoardHeap, Link }
+import puzzleheap { Board, BoardHeap, ByteStorage, Link, PackedStorage, Shape, Side }
+import ../puzzle/plain
+import ./model { Modeled, SmallCapacity, Step, World }
 import ./refusals { Use, is_refused, use_link }
 
 const solved = Board.solved()
@@ -109,4 +112,85 @@ test "a wrong link gets through for just one draw for each slot, or two at a mar
     _ = b.add(solved)
     use_link(use, edit b, a.add(solved))
   })
+}
+
+const heap_count = 3
+
+type HeapIndex = Int where 0 <= it < heap_count
+type Event = step(HeapIndex, Step) | replace(HeapIndex, SmallCapacity)
+
+// Several heaps, each beside its own model. The orphans are the links of heaps that were replaced.
+type Worlds<S: Modeled> { all: List<World<S>>, orphans: List<Link> = [] }
+
+// Each heap starts with a board, so that even a short run has links to mix up.
+fn world_with_a_board<S: Modeled>(capacity: SmallCapacity, shape: Shape) -> World<S> {
+  var world = World<S>.new(capacity, shape)
+  world.take_step(:add(0))
+  world
+}
+
+fn Worlds.after(
+  shape: Shape,
+  capacities: [SmallCapacity; heap_count],
+  events: [Event],
+) -> Worlds<S> {
+  var worlds = Worlds { all: capacities.map(capacity => world_with_a_board<S>(capacity, shape)) }
+  for event in events {
+    match event {
+      :step(at, step) => worlds.all[at].take_step(step)
+      :replace(at, capacity) => worlds.replace_heap(at, capacity)
+    }
+
+    worlds.compare()
+  }
+
+  worlds
+}
+
+fn Worlds.replace_heap(edit self, at: Int, capacity: SmallCapacity) {
+  fresh = world_with_a_board<S>(capacity, @all[at].heap.shape())
+  World { links, retired, .. } = replace(edit @all[at], fresh)
+  @orphans.append(links)
+  @orphans.append(retired)
+}
+
+fn Worlds.compare(self) {
+  for at, world in @all {
+    world.compare()
+    expect not @orphans.any(link => world.heap.is_live(link))
+    for other_at, other in @all {
+      expect other.links.all(link => world.heap.is_live(link) == (other_at == at))
+      expect not other.retired.any(link => world.heap.is_live(link))
+    }
+  }
+}
+
+// Gives the first heap one of the links that it didn't make.
+fn Worlds.mix_up(take self, pick: u8, use: Use) {
+  for at in 1..heap_count { @replace_heap(at, 1) }
+  if @orphans.is_empty() { @replace_heap(1, 1) }  // No other had any room.
+  link = @orphans.remove(Int(pick) % @orphans.size)
+  var first = @all.remove(0)
+  use_link(use, edit first.heap, link, take first.links)
+}
+
+test "a link is live only in the heap that made it, and every call of another refuses it" (
+  seed: u64,
+  rows: Side,
+  columns: Side,
+  capacities: [SmallCapacity; heap_count],
+  events: List<Event>,
+  pick: u8,
+  use: Use,
+) {
+  // Left to itself, a generated test answers Random with numbers that are mostly small, or equal.
+  with Random = FakeRandom { seed } {
+    expect is_refused(
+      () => Worlds<PackedStorage>.after(Shape.four_by_four(), capacities, events).mix_up(pick, use)
+    )
+    expect is_refused(
+      () => Worlds<ByteStorage>.after(plain.shape_of(rows, columns), capacities, events)
+        .mix_up(pick, use)
+    )
+  }
 }
