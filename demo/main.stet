@@ -6,32 +6,27 @@ import ./solver { Solution }
 const sample: List<Int> = [10, 7, 12, 13, 3, 15, 14, 8, 0, 2, 5, 1, 9, 6, 4, 11]
 
 fn main() -> u8 {
-  arguments = Env.args().map(argument => "{argument}")
-  if arguments.first() is some(first) and first.has('x') {
-    solve_any_shape(first, arguments[1..])
+  var words = Env.args().map(argument => "{argument}")
+  is_sample = words.is_empty()
+  names_shape = not is_sample and words[0].has('x')
+  shape = if names_shape {
+    read_shape(words.remove(0)) else return ask_for_shape()
   } else {
-    solve_four_by_four(arguments)
-  }
-}
-
-fn solve_four_by_four(words: [Text]) -> u8 {
-  tiles = if words.is_empty() { sample } else { read_tiles(words) else return ask_for_tiles(16) }
-  start = Board.of(tiles) else return ask_for_tiles(16)
-  Console.print("{start}\n")
-  print_solution(solver.solve(start))
-  0
-}
-
-fn solve_any_shape(shape_word: Str, words: [Text]) -> u8 {
-  shape = read_shape(shape_word) else {
-    Log.line("give a shape like 3x4, with 2 to 16 rows and then 2 to 16 columns")
-    return 2
+    Shape.four_by_four()
   }
 
-  tiles = read_tiles(words) else return ask_for_tiles(shape.cell_count())
-  start = ShapedBoard.of(shape, tiles) else return ask_for_tiles(shape.cell_count())
+  tiles = if is_sample { sample } else { read_tiles(words) else return ask_for_tiles(shape) }
+  start = ShapedBoard.of(shape, tiles) else return ask_for_tiles(shape)
   Console.print("{start}\n")
-  print_solution(solver.solve_shaped(start))
+
+  // A board whose shape isn't named goes in the heap that's just for 4x4.
+  solution = if not names_shape and Board.of(tiles) is some(packed) {
+    solver.solve(packed)
+  } else {
+    solver.solve_shaped(start)
+  }
+
+  print_solution(solution)
   0
 }
 
@@ -46,9 +41,15 @@ fn read_tiles(words: [Text]) -> List<Int>? {
   tiles
 }
 
-// Returns the exit code.
-fn ask_for_tiles(count: Int) -> u8 {
-  Log.line("give the numbers 0 to {count - 1} once each, row by row, with 0 for the blank")
+// These two return the exit code.
+fn ask_for_shape() -> u8 {
+  Log.line("give a shape like 3x4, with 2 to 16 rows and then 2 to 16 columns")
+  2
+}
+
+fn ask_for_tiles(shape: Shape) -> u8 {
+  last = shape.cell_count() - 1
+  Log.line("give the numbers 0 to {last} once each, row by row, with 0 for the blank")
   2
 }
 

@@ -36,45 +36,50 @@ type Search<S: Storage> {
   moves_to_report: Int,  // This counts down, since a division for each move would be slow.
 }
 
-// The search holds at most one board for each move of its path, and no 4x4 board needs more than 80
-// moves. So a heap of 81 boards is always enough, and a larger one is swept less often.
+// With no capacity, the heap has room for any search.
 pub fn solve(
   start: Board,
-  capacity: Capacity = 1024,
+  capacity: Capacity? = none,
   report_interval: ReportInterval = usual_interval,
 ) -> Solution {
-  solve_in(BoardHeap.new(capacity), start, ShapedBoard.from_board(start), report_interval)
+  heap = BoardHeap.new(capacity else enough_room(start.shape()))
+  solve_in(heap, start, report_interval)
 }
 
-// Solving a board a tile at a time takes fewer than 8 * (rows + columns) moves for each tile. So
-// this heap has room for the longest path, which can be thousands of moves. At 4x4 it's solve's
-// 1,024.
+// The same as solve, for a board of any shape.
 pub fn solve_shaped(
   start: ShapedBoard,
+  capacity: Capacity? = none,
   report_interval: ReportInterval = usual_interval,
 ) -> Solution {
-  shape = start.shape()
-  capacity = 8 * (shape.rows() + shape.columns()) * shape.cell_count()
-  solve_in(ShapedHeap.for_shape(shape, capacity), start, start, report_interval)
+  heap = ShapedHeap.for_shape(start.shape(), capacity else enough_room(start.shape()))
+  solve_in(heap, start, report_interval)
 }
 
-// `shaped` is the same board as `start`, which is of the type that this heap holds.
+// The search holds at most one board for each move of its path, and solving a board a tile at a
+// time takes fewer than 8 * (rows + columns) moves for each tile. At 4x4 this is 1,024. No such
+// board needs more than 80 moves, so 81 would do there, but a larger heap is swept less often.
+fn enough_room(shape: Shape) -> Capacity {
+  8 * (shape.rows() + shape.columns()) * shape.cell_count()
+}
+
 fn solve_in<S: Storage>(
   take heap: HeapOf<S>,
   start: S.Board,
-  shaped: ShapedBoard,
   report_interval: ReportInterval,
 ) -> Solution {
-  if not is_solvable(shaped) { fail Unsolvable {} }
+  shape = heap.shape()
+  tiles = List.filled_by(shape.cell_count(), cell => Int(S.tile_of(start, cell)))
+  if not is_solvable(shape, tiles) { fail Unsolvable {} }
 
   var search = Search {
     heap,
-    tile_distances: make_tile_distances(shaped.shape()),
+    tile_distances: make_tile_distances(shape),
     report_interval,
     moves_to_report: report_interval,
   }
 
-  distance = search.distance_of(shaped)
+  distance = search.distance_of(tiles)
   var limit = distance
   loop {
     if search.find_path(start, distance, limit) is some(moves) {
@@ -191,22 +196,19 @@ fn make_tile_distances(shape: Shape) -> List<[i8; 256]> {
 }
 
 // The Manhattan distance. No solution is shorter, since a move takes one tile one step.
-fn Search.distance_of(self, board: ShapedBoard) -> Int {
+fn Search.distance_of(self, tiles: [Int]) -> Int {
   var total = 0
-  for cell in 0..board.shape().cell_count() { total += @tile_distances[board.tile(cell)][cell] }
+  for cell, tile in tiles { total += @tile_distances[tile][cell] }
   total
 }
 
 // A move up or down takes a tile past columns - 1 others. So every move keeps the parity of the
 // pairs of tiles that are out of order, plus that many for each row below the blank. That's even
 // for the solved board, and for just the boards that can reach it.
-fn is_solvable(board: ShapedBoard) -> Bool {
-  shape = board.shape()
-  rows_below = shape.rows() - 1 - board.blank() / shape.columns()
+fn is_solvable(shape: Shape, tiles: [Int]) -> Bool {
+  blank = tiles.find(0) else panic("every board has a blank")
+  rows_below = shape.rows() - 1 - blank / shape.columns()
   var total = rows_below * (shape.columns() - 1)
-  for later in 0..shape.cell_count() {
-    for earlier in 0..later { total += Int(0 < board.tile(later) < board.tile(earlier)) }
-  }
-
+  for at, later in tiles { total += tiles[..at].count(earlier => 0 < later < earlier) }
   total % 2 == 0
 }

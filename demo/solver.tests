@@ -93,8 +93,8 @@ test "at each shape, a scrambled board can be solved, but not with two tiles exc
   shape = plain.shape_of(each(2..=16), each(2..=16))
   for move_count in [100, 201, 302, 403] {
     tiles = scrambled(u64(shape.cell_count()), move_count, shape)
-    expect is_solvable(plain.shaped_board_of(shape, tiles))
-    expect not is_solvable(plain.shaped_board_of(shape, with_two_exchanged(tiles)))
+    expect is_solvable(shape, tiles)
+    expect not is_solvable(shape, with_two_exchanged(tiles))
   }
 }
 
@@ -137,12 +137,14 @@ test "forced moves copy nothing" {
 }
 
 test "a heap that's too small is reported" {
-  expect solve(plain.board_of(scrambled(1, 26)), each(0, 1, 2)) fails :full
+  (board, capacity) = (plain.board_of(scrambled(1, 26)), each(0, 1, 2))
+  expect solve(board, capacity) fails :full
+  expect solve_shaped(ShapedBoard.from_board(board), capacity) fails :full
 }
 
 test "a board with two tiles exchanged is refused" (seed: u64) {
   tiles = scrambled(seed, 100)
-  expect is_solvable(ShapedBoard.from_board(plain.board_of(tiles)))
+  expect is_solvable(Shape.four_by_four(), tiles)
   expect solve(plain.board_of(with_two_exchanged(tiles))) fails Unsolvable {}
 }
 
@@ -195,7 +197,7 @@ test "a search reports each multiple of its interval, and the length it's lookin
   interval = 1 + rng.below(8)
   var stderr = FakeStderr.new()
   solution = with Stderr = edit stderr {
-    solve_shaped(plain.shaped_board_of(shape, tiles), interval)
+    solve_shaped(plain.shaped_board_of(shape, tiles), report_interval: interval)
   }
 
   expect stderr.bytes.utf8_lossy() == plain_reports(shape, tiles, solution, interval)
