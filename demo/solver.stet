@@ -24,16 +24,29 @@ type ReportInterval = Int where it > 0
 
 const usual_interval = 100_000_000
 
+// This counts down, since a division for each move would be slow.
+type Countdown { interval: ReportInterval, moves_left: Int }
+
+// Counts a move, and returns whether it's time for a report.
+fn Countdown.tick(edit self) -> Bool {
+  @moves_left -= 1
+  if @moves_left != 0 { return false }
+  @moves_left = @interval
+  true
+}
+
+// A board that the search has reached in `depth` moves, and its Manhattan distance.
+type Position { link: Link, depth: Int, distance: Int, way_back: Direction? }
+
 // A move that's still to be tried. The link leads to the board before it, and depth counts the
 // moves before it. The distance is that of the board after it.
-type Pending { link: Link, direction: Direction, depth: Int, distance: Int }
+type Move { link: Link, direction: Direction, depth: Int, distance: Int }
 
 type Search<S: Storage> {
   heap: HeapOf<S>,
   tile_distances: List<[i8; 256]>,
-  pending: List<Pending> = [],
-  report_interval: ReportInterval,
-  moves_to_report: Int,  // This counts down, since a division for each move would be slow.
+  pending: List<Move> = [],
+  to_report: Countdown,
 }
 
 // With no capacity, the heap has room for any search.
@@ -75,8 +88,7 @@ fn solve_in<S: Storage>(
   var search = Search {
     heap,
     tile_distances: make_tile_distances(shape),
-    report_interval,
-    moves_to_report: report_interval,
+    to_report: Countdown { interval: report_interval, moves_left: report_interval },
   }
 
   distance = search.distance_of(tiles)
@@ -96,69 +108,79 @@ fn solve_in<S: Storage>(
   }
 }
 
-// Looks for a solution of `limit` moves, given that none is shorter.
+// Looks for a solution of `limit` moves, given that none is shorter. The functions that it calls
+// for each move are inline, which makes the search a little quicker.
 fn Search.find_path(
   edit self,
   start: S.Board,
   start_distance: Int,
   limit: Int,
 ) -> List<Direction>? {
-  var path = List.filled(limit, Direction.up), depth = 0, distance = start_distance
-  if @heap.free_count == 0 {
-    @heap.sweep_with(_ => {})
-  }
-
-  var link = @heap.add(start), way_back: Direction? = none
-
-  while distance > 0 {
-    // One of the moves that stay within the limit gets this link, and the rest get duplicates.
-    blank = @heap.blank(link)
-    moves_left = limit - depth - 1
-    var chosen: (Direction, Int)? = none
-    for direction in Direction.all {
-      if direction == way_back { continue }
-      target = @heap.shape().neighbor(blank, direction) else continue
-      tile = @heap.tile(link, target)
-      after = distance + @tile_distances[tile][blank] - @tile_distances[tile][target]
-      if after > moves_left { continue }
-      if chosen is none {
-        chosen = (direction, after)
-      } else {
-        @pending.push(Pending {
-          link: @heap.duplicate(edit link),
-          direction,
-          depth,
-          distance: after,
-        })
-      }
-    }
-
-    var next = if chosen is some((direction, after)) {
-      Pending { link, direction, depth, distance: after }
-    } else {
-      @heap.drop(link)
-      try @pending.pop()
-    }
-
-    path[next.depth] = next.direction
-    way_back = next.direction.opposite()
-    depth = next.depth + 1
-    distance = next.distance
-    link = take next.link
-    @move(edit link, next.direction)
-
-    @moves_to_report -= 1
-    if @moves_to_report == 0 {
+  var path = List.filled(limit, Direction.up)
+  var here = Position { link: @add(start), depth: 0, distance: start_distance, way_back: none }
+  while here.distance > 0 {
+    move = try @next_move(here, limit)
+    path[move.depth] = move.direction
+    here = @make_move(move)
+    if @to_report.tick() {
       report_progress(@heap.moves_in_place + @heap.moves_copied, limit)
-      @moves_to_report = @report_interval
     }
   }
 
   path
 }
 
-// Makes a move, and sweeps first if it needs a slot and there's none.
-fn Search.move(edit self, edit link: Link, direction: Direction) {
+// Of the moves from here that stay within the limit, the first gets this link, and the rest wait
+// with duplicates. At a dead end, it goes back to the latest move that's waiting, if there is one.
+inline fn Search.next_move(edit self, take here: Position, limit: Int) -> Move? {
+  blank = @heap.blank(here.link)
+  moves_left = limit - here.depth - 1
+  var chosen: (Direction, Int)? = none
+  for direction in Direction.all {
+    if direction == here.way_back { continue }
+    distance = @distance_after(here, blank, direction) else continue
+    if distance > moves_left { continue }
+    if chosen is none {
+      chosen = (direction, distance)
+    } else {
+      @fork(edit here, direction, distance)
+    }
+  }
+
+  if chosen is some((direction, distance)) {
+    Move { link: take here.link, direction, depth: here.depth, distance }
+  } else {
+    @heap.drop(take here.link)
+    @pending.pop()
+  }
+}
+
+// Works out a move's distance without making it. Returns none if the blank would go over the edge.
+inline fn Search.distance_after(self, here: Position, blank: Int, direction: Direction) -> Int? {
+  target = try @heap.shape().neighbor(blank, direction)
+  tile = @heap.tile(here.link, target)
+  change = Int(@tile_distances[tile][blank]) - @tile_distances[tile][target]
+  here.distance + change
+}
+
+// Saves a move for later, with a link of its own.
+inline fn Search.fork(edit self, edit here: Position, direction: Direction, distance: Int) {
+  link = @heap.duplicate(edit here.link)
+  @pending.push(Move { link, direction, depth: here.depth, distance })
+}
+
+// Adds the board that a search starts from. No link is live then, so a sweep keeps none.
+fn Search.add(edit self, start: S.Board) -> Link {
+  if @heap.free_count == 0 {
+    @heap.sweep_with(_ => {})
+  }
+
+  @heap.add(start)
+}
+
+// Sweeps first if the move needs a slot and there's none.
+inline fn Search.make_move(edit self, take move: Move) -> Position {
+  var link = take move.link
   if @heap.free_count == 0 and not link.is_unique() {
     @heap.sweep_with((edit marker) => {
       marker.keep(edit link)
@@ -166,7 +188,9 @@ fn Search.move(edit self, edit link: Link, direction: Direction) {
     })
   }
 
-  @heap.move(edit link, direction)
+  @heap.move(edit link, move.direction)
+  way_back = move.direction.opposite()
+  Position { link, depth: move.depth + 1, distance: move.distance, way_back }
 }
 
 // Log would put the numbers in quotes, for their commas. A report that can't be written is no
