@@ -186,7 +186,7 @@ These times are from a busy shared machine, and vary by up to a factor of two.
 | bench/deep.stet | Solves three boards in 97 million moves, in a heap of 1,024 | 2.9 s | 0.5 MB |
 | bench/wide.stet | Drops, forks and moves 200,000 links for 400 rounds, in a heap of 2 million | 2.4 s | 18 MB |
 
-By bench/main.stet, a move in place takes about 6 ns, and a sweep about 0.1 ns a slot. Free slots are
+By bench/moves_and_sweep.stet, a move in place takes about 6 ns, and a sweep about 0.1 ns a slot. Free slots are
 found in batches, so the odd `add`, `move` or `drop` takes longer than the rest, at worst in
 proportion to the capacity. The average doesn't depend on it.
 

@@ -3,7 +3,7 @@
 set -e
 
 mkdir -p tmp
-stet build bench/main.stet -o tmp/bench-test
+stet build bench/moves_and_sweep.stet -o tmp/bench-test
 timeout 60 tmp/bench-test 16777216
 
 # Makes 180 million more at each of 5x5 and 16x16, in heaps of up to a million boards.
