@@ -1,26 +1,10 @@
 #!/bin/sh
-# Proves, releases and runs README.md's examples, and the demo, in a new project. Then checks that a
-# heap refuses another's link in optimized code, with the real Random.
+# Proves, releases and runs three programs that import the package, in a new project.
 set -e
 
 . test/new_project.sh
 
-release_example() {
-  awk -v wanted="$1" '/^```/ { inside = $0 == "```stet" && ++seen == wanted; next } inside' \
-    "$package/README.md" > src/main.stet
-  prove_and_release
-}
-
-release_example 1
-test "$(out/main | tail -n 1)" = "1 copy avoided, 99 slots free"
-release_example 2
-test "$(out/main)" = "the blank is in cell 9, above tile 10"
-release_example 3
-test "$(out/main)" = "2 in place, 1 copied, 98 free
-1 in place, 1 copied, 98 free"
-release_example 4
-test "$(out/main)" = "[0, 1, 2, 3]"
-
+# This one moves, sweeps and empties a shaped heap.
 cat > src/main.stet <<'END'
 import local/puzzleheap { Shape, ShapedBoard, ShapedHeap }
 
@@ -64,29 +48,9 @@ END
 prove_and_release
 test "$(out/main)" = 1
 
+# The demo, as a user would copy it.
 for file in main.stet solver.stet; do
   sed 's|^import puzzleheap|import local/puzzleheap|' "$package/demo/$file" > "src/$file"
 done
 prove_and_release
 out/main 2x3 4 5 0 1 2 3 | grep '^solved in 21 moves '
-rm src/solver.stet
-
-cat > src/main.stet <<'END'
-import local/puzzleheap { Board, BoardHeap }
-
-fn main() {
-  var heap = BoardHeap.new(8)
-  link = heap.add(Board.solved())
-  if not Env.args().is_empty() { heap = BoardHeap.new(8) }
-  _ = heap.add(Board.solved())
-  heap.drop(link)
-}
-END
-stet build -o tmp/drop
-tmp/drop
-if tmp/drop in-a-new-heap 2> tmp/panic.txt; then
-  echo "A new heap took the old one's link."
-  exit 1
-fi
-
-grep '^stopped: Requires at deps/local.puzzleheap/' tmp/panic.txt

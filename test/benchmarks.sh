@@ -1,10 +1,12 @@
 #!/bin/sh
-# Makes 120 million moves, and fills and sweeps a heap of 16 million boards, in optimized code.
+# Runs the benchmarks that time single calls, in optimized code. Each checks its own answers.
 set -e
 
 mkdir -p tmp
-stet build bench/moves_and_sweep.stet -o tmp/bench-test
-timeout 60 tmp/bench-test 16777216
+
+# Makes 120 million moves, and fills and sweeps a heap of 16 million boards.
+stet build bench/moves_and_sweep.stet -o tmp/moves-test
+timeout 60 tmp/moves-test 16777216
 
 # Makes 180 million more at each of 5x5 and 16x16, in heaps of up to a million boards.
 stet build bench/shapes.stet -o tmp/shapes-test
@@ -22,7 +24,7 @@ refuses() {
   test "$message" = "give a capacity from $3 to 2^32"
 }
 
-refuses tmp/bench-test 0 1
+refuses tmp/moves-test 0 1
 refuses tmp/emptying-test -1 0
 tmp/emptying-test 0 > tmp/emptying-test.txt
 test "$(wc -l < tmp/emptying-test.txt)" -eq 3
