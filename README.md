@@ -1,17 +1,23 @@
 # puzzleheap
-A fixed heap of sliding-tile boards, from 2x2 to 16x16, for a solver that treats boards as immutable. A
-link to a board is one 64-bit integer, and one of its bits says whether it's unique or shared. A move
-through a unique link overwrites the board, since nobody else can see it. Only a move through a shared
-link makes a copy.
+This Stet package stores the boards of sliding-tile puzzles, from 2x2 to 16x16, for a solver that treats
+them as immutable. Such a solver would copy a board on every move, though often nobody will look at the old
+one again. Here you keep boards in a heap of a fixed size, and hold links to them. A link is *unique* until
+you duplicate it, and then both are *shared*. A move through a unique link overwrites the board, so only a
+move through a shared one makes a copy.
 
-Add it to a program with `stet add PATH/TO/THIS/FOLDER local/puzzleheap`. Each new heap draws a random
-number, so in your package.stet, put this indented line right below `package local/puzzleheap …`:
+It's worth using when your search keeps many boards, or large ones. At 16x16, a move in place is three to
+ten times as quick as one that copies. A 4x4 board is only 8 bytes, so there an avoided copy mostly saves a
+slot and the sweeping of it. If your search never stores boards, plain `Board` values need no heap at all.
+
+## Getting started
+Add the package to your program with `stet add PATH/TO/THIS/FOLDER local/puzzleheap`. Each new heap draws a
+random number, so in your package.stet, put this indented line right below `package local/puzzleheap …`:
 
 ```text
   may use Random
 ```
 
-Then this runs. It names no shape, so its boards are 4x4.
+Then put this in src/main.stet, and run it with `stet run`. It names no shape, so its boards are 4x4.
 
 ```stet
 import local/puzzleheap { Board, BoardHeap }
@@ -31,129 +37,29 @@ fn main() {
 }
 ```
 
-| Call | What it does |
-|-|-|
-| `Board.of(tiles)` | Makes a board from 0 to 15, row by row, with 0 for the blank. Otherwise returns none. |
-| `BoardHeap.new(capacity)` | Makes a heap of up to 2^32 boards, at a little over 8 bytes each. This is all the memory that it ever takes. |
-| `add(board)` | Returns a unique link, or fails with `:wrong_shape` or else `:full`. |
-| `board(link)` | Returns a copy of the board, which has `shape()`, `tile(cell)`, `blank()` and `moved(direction)`. |
-| `tile(link, cell)`, `blank(link)` | Return one cell's tile, or the blank's cell, with no copy. Asking a heap or a board for a cell that the board doesn't have panics. |
-| `duplicate(edit link)` | Returns a second link, and marks both shared. |
-| `move(edit link, direction)` | Moves the blank `:up`, `:down`, `:left` or `:right`, and leaves the link unique. It fails with `:off_board`, or with `:full` if it needs a copy and has no room. |
-| `drop(link)` | Uses up a link, and frees its slot if it's unique. |
-| `sweep(edit links)` | Frees every board that these links don't reach. It takes time in proportion to the capacity plus the links. |
-| `sweep_with(closure)` | The same, for links that aren't in one list. |
-| `make_empty()` | Frees every board, retires every link and sets each count to 0, for the next puzzle. |
+It prints both boards, with a dot for the blank. The move through `yours` didn't change `mine`.
 
-The heap never sweeps by itself, since only you know your live links. After `:full`, sweep and try
-again. It counts `moves_in_place`, `moves_copied` and `sweep_count`.
+```text
+ 1  2  3  4
+ 5  6  7  8
+ 9 10 11  .
+13 14 15 12
 
-**Used-up links.** The compiler won't let you copy a link, forge one, or use one after `drop`. A link
-that you leave out of a sweep is retired: `is_live(link)` is false from then on, and using it panics.
-
-## Other shapes
-A `ShapedHeap` holds `ShapedBoard`s of one shape, which you choose as the program runs. They have all the
-calls above, and the same links.
-
-```stet
-import local/puzzleheap { Shape, ShapedBoard, ShapedHeap }
-
-fn main() {
-  shape = Shape.of(3, 5) else panic("a side is 2 to 16")
-  var heap = ShapedHeap.for_shape(shape, 100)
-  var link = heap.add(ShapedBoard.solved(shape))
-  heap.move(edit link, :up)
-  Console.print("the blank is in cell {heap.blank(link)}, above tile {heap.tile(link, 14)}")
-}
+ 1  2  3  4
+ 5  6  7  8
+ 9 10  . 11
+13 14 15 12
+1 copy avoided, 99 slots free
 ```
 
-| Call | What it does |
-|-|-|
-| `Shape.of(rows, columns)` | Returns none unless each is 2 to 16. A shape has `rows()`, `columns()`, `cell_count()` and `neighbor(cell, direction)`, which takes the place of the 4x4 `Direction.step_from`. |
-| `ShapedBoard.of(shape, tiles)` | Makes a board of N cells from 0 to N-1, row by row. Otherwise returns none. |
-| `ShapedBoard.solved(shape)` | Has the tiles in order, and the blank last. |
-| `ShapedBoard.from_board(board)` | Converts a 4x4 `Board`, to compare it with these or add it to their heap. |
-| `ShapedHeap.for_shape(shape, capacity)` | Makes a heap of up to 2^32 boards, at a little over N + 1 bytes each. This is all the memory that it ever takes. Any heap tells its `shape()`. |
-
-There are two types of board so that a 4x4 `Board` can stay a plain 8 bytes. A `ShapedBoard` owns a list,
-so its `moved` and its heap's `board(link)` allocate. In a hot loop, use `tile` and `blank` through the
-link. Code for both kinds of heap takes a `HeapOf<S>`, where `S: Storage`, as demo/solver.stet does.
-
-`BoardHeap` and `ShapedHeap` are aliases, so `BoardHeap is MyTrait` doesn't compile, though it did before
-there were shapes. Write `HeapOf<S: Storage> is MyTrait`. If the trait needs one type of board, give it
-to a record of your own that holds the heap.
-
-## One heap for several puzzles
-`make_empty()` leaves a heap of either kind as good as new, and is far quicker than making another. The
-heap keeps its shape and capacity, every slot is free, and its three counts are 0. This prints each
-puzzle's own counts:
-
-```stet
-import local/puzzleheap { Board, BoardHeap, Direction }
-
-const puzzles: List<List<Direction>> = [[:up, :left, :down], [:left, :up]]
-
-fn main() {
-  var heap = BoardHeap.new(100)
-  for moves in puzzles {
-    heap.make_empty()
-    var start = heap.add(Board.solved()), link = heap.duplicate(edit start)
-    for direction in moves { heap.move(edit link, direction) }
-    Console.print("{heap.moves_in_place} in place, {heap.moves_copied} copied, {heap.free_count} free")
-  }
-}
-```
-
-You needn't drop your links first. Any that you still hold are retired, so **read the boards and counts
-that you want before you empty the heap.** Emptying is never refused, takes no memory and no longer than
-a sweep, and works inside a parallel job.
-
-If a trait of yours already gives a heap a `make_empty`, rename it, since `heap.make_empty()` now calls
-this one.
-
-## Several heaps
-You can have any number of heaps, at once or one after another. **A link is live only in the heap that
-made it.** Any other heap treats it as retired: `is_live` is false, and reading, duplicating, moving or
-dropping it panics, as does passing it to `sweep` or to that heap's marker.
-
-**The odds.** That refusal rests on chance, since each heap starts its links' addresses at one of 2^62
-places, at random. A wrong link gets through at most `capacity` times in 2^62, or twice that at a
-marker, where `capacity` is that of the heap that it's given to. At the largest capacity that's less
-than **one time in 500 million**, however often either heap has been swept or emptied. The odds are for
-each use, so they add up if you keep trying wrong links with `is_live`. One that does get through is
-taken for the heap's own. Chance has no part in how a heap treats its own links.
-
-**In your tests,** a fake `Random` that gives two heaps equal or close numbers lets them take each
-other's links. A test with generated inputs gets such numbers by default. If it relies on the refusal,
-run it `with Random = clock.FakeRandom.new()`, and use that one provider for all of its heaps.
-
-**Parallel work.** A parallel job can't use `Random`, so make the heaps first, and lend one to each job:
-
-```stet
-import local/puzzleheap { Board, BoardHeap }
-import parallel
-
-fn search(edit heap: BoardHeap, move_count: Int) {
-  var link = heap.add(Board.solved())
-  for _ in 0..move_count { heap.move(edit link, :up) }
-}
-
-fn main() {
-  var heaps = List.filled_by(4, _ => BoardHeap.new(100))
-  parallel.each_index(heaps.size, job => search(edit heaps[job], job))
-  Console.print("{heaps.map(heap => heap.moves_in_place)}")
-}
-```
-
-## Other languages
-To call the package from Python, C or JavaScript, wrap it in a library of your own. Its `export fn`s can
-take and return a `Direction`, `Side`, `Cell`, `Tile`, `ShapedCell`, `ShapedTile`, `Capacity` or `Refusal`.
-Pass a board as its tiles, and a shape as its sides.
+Only a *sweep* frees a shared board. The heap never sweeps by itself, since only you know which links you
+still need. So when a call fails with `:full`, sweep and try again. **A link that you leave out of a sweep is
+retired:** `is_live(link)` is false from then on, and using it panics.
 
 ## The demo
-demo/ finds a shortest solution by IDA*. Give it sixteen tiles, or none for this sample, which takes
-about 3 seconds. A harder board can take far longer. For another shape, put its rows and columns before
-the tiles, as in `tmp/solve 2x3 4 5 0 1 2 3`.
+demo/ is a whole solver, which finds a shortest solution by IDA*. Build it in this folder, and give it sixteen
+tiles, row by row, with 0 for the blank. For another shape, put its rows and columns first, as in
+`tmp/solve 2x3 4 5 0 1 2 3`. With no arguments it solves this sample, in about 3 seconds.
 
 ```text
 $ stet build demo/main.stet -o tmp/solve && tmp/solve
@@ -169,43 +75,114 @@ copies made       51,513,710
 sweeps                23,275
 ```
 
-**A board that looks nearly solved can be out of reach.** Take the solved board, and change its first
-three tiles to `2 3 1`, as in `tmp/solve 9x9 2 3 1 $(seq 4 80) 0`. That takes about 8 seconds at 9x9 and
-a minute or two at 10x10, and at that rate 16x16 would take years. The demo never gives up, but after
-every 100,000,000 moves that it tries, it writes a line like this to standard error:
+**A harder board can take far longer, even if it looks nearly solved.** `tmp/solve 9x9 2 3 1 $(seq 4 80) 0`
+has just three tiles out of place, and takes about 8 seconds. The same takes a minute or two at 10x10, and at
+that rate 16x16 would take years. The demo never gives up, but after every 100,000,000 moves that it tries, it
+writes a line like this to standard error:
 
 ```text
 still searching: 100,000,000 moves tried, and no solution is shorter than 38 moves
 ```
 
-## Speed
-These times are from a busy shared machine, and vary by up to a factor of two.
-
-| Program | What it does | Time | Peak memory |
-|-|-|-|-|
-| bench/deep.stet | Solves three boards in 97 million moves, in a heap of 1,024 | 2.9 s | 0.5 MB |
-| bench/wide.stet | Drops, forks and moves 200,000 links for 400 rounds, in a heap of 2 million | 2.4 s | 18 MB |
-
-By bench/moves_and_sweep.stet, a move in place takes about 6 ns, and a sweep about 0.1 ns a slot. Free slots are
-found in batches, so the odd `add`, `move` or `drop` takes longer than the rest, at worst in
-proportion to the capacity. The average doesn't depend on it.
-
-By `bench/emptying.stet 1000000`, emptying a heap of a million 16x16 boards takes about 3 µs. Its quickest
-sweep takes 10 µs, and making it about 100 ms.
-
-A packed board is only 8 bytes, so what an avoided copy saves is mostly a slot and the sweeping of it.
-If your search never stores boards, plain `Board` values need no heap at all.
-
-On a larger board, a move in place pays. These are by `bench/shapes.stet 5 16`.
-
-| A move | 5x5 | 16x16 |
-|-|-|-|
-| In place | 3 ns | 3 ns |
-| Copied, in a heap of 2, with its `duplicate` and `drop` | 6 ns | 10 ns |
-| Copied, in a heap of a million, with its `duplicate` and its share of the sweeps | 11 ns | 30 ns |
-| Peak memory, with that heap | 26 MB | 257 MB |
-
 ## What's proved, and what's tested
+Three rules are proved for any run of calls on one heap, of any shape and capacity, that's given only its own
+links. A unique link is the only live link to its board. No board that you can still reach is freed. Every
+holder sees exactly the board that it would if every move copied.
+
+It's only tested that a heap refuses another heap's link, that the counts add up over a run, that a program
+that imports the package can be released, and that the demo's solutions are shortest.
+[The detail](#the-proofs-and-tests-in-detail) comes after the calls.
+
+## The calls
+| Call | What it does |
+|-|-|
+| `Board.of(tiles)` | Makes a board from 0 to 15, row by row, with 0 for the blank. Otherwise returns none. |
+| `BoardHeap.new(capacity)` | Makes a heap of up to 2^32 boards, at a little over 8 bytes each. This is all the memory that it ever takes. |
+| `add(board)` | Returns a unique link, or fails with `:wrong_shape` or else `:full`. A link is one 64-bit integer. |
+| `board(link)` | Returns a copy of the board, which has `shape()`, `tile(cell)`, `blank()` and `moved(direction)`. |
+| `tile(link, cell)`, `blank(link)` | Return one cell's tile, or the blank's cell, with no copy. Cells are numbered from 0, row by row. Asking a heap or a board for a cell that the board doesn't have panics. |
+| `duplicate(edit link)` | Returns a second link, and marks both shared. `link.is_unique()` says which a link is. |
+| `move(edit link, direction)` | Moves the blank `:up`, `:down`, `:left` or `:right`, and leaves the link unique. It fails with `:off_board`, or else with `:full` if it needs a copy and has no room. |
+| `drop(link)` | Uses up a link, and frees its slot if it's unique. |
+| `sweep(edit links)` | Frees every board that these links don't reach. A shared link stays shared until it's moved, even if it's its board's last. It takes time in proportion to the capacity plus the links. |
+| `sweep_with(closure)` | Does the same for links that aren't in one list, by giving the closure a *marker* to `keep` them with. It's up to you to keep every link that you'll use again. |
+| `make_empty()` | Frees every board, retires every link and sets each count to 0, for the next puzzle. |
+| `moves_in_place`, `moves_copied`, `sweep_count` | Count the copies avoided, the copies made and the sweeps. `free_count` is the number of free slots. |
+
+### Other shapes
+A `ShapedHeap` holds `ShapedBoard`s of one shape, which you choose as the program runs. They have all the
+calls above, and the same links. This prints `the blank is in cell 9, above tile 10`.
+
+```stet
+import local/puzzleheap { Shape, ShapedBoard, ShapedHeap }
+
+fn main() {
+  shape = Shape.of(3, 5) else panic("a side is 2 to 16")
+  var heap = ShapedHeap.for_shape(shape, 100)
+  var link = heap.add(ShapedBoard.solved(shape))
+  heap.move(edit link, :up)
+  Console.print("the blank is in cell {heap.blank(link)}, above tile {heap.tile(link, 14)}")
+}
+```
+
+| Call | What it does |
+|-|-|
+| `Shape.of(rows, columns)` | Returns none unless each is 2 to 16. A shape has `rows()`, `columns()`, `cell_count()` and `neighbor(cell, direction)`. Use that and not `Direction.step_from`, which is only right at 4x4. |
+| `ShapedBoard.of(shape, tiles)` | Makes a board of N cells from 0 to N-1, row by row. Otherwise returns none. |
+| `ShapedBoard.solved(shape)` | Has the tiles in order, and the blank last. |
+| `ShapedBoard.from_board(board)` | Converts a 4x4 `Board`, to compare it with these or add it to their heap. |
+| `ShapedHeap.for_shape(shape, capacity)` | Makes a heap of up to 2^32 boards, at a little over N + 1 bytes each. This is all the memory that it ever takes. Any heap tells its `shape()`. |
+
+A `ShapedBoard` owns a list, so its `moved` and its heap's `board(link)` allocate. In a hot loop, use `tile` and
+`blank` through the link. Code for both kinds of heap takes a `HeapOf<S>`, where `S: Storage`, as the demo does.
+
+`BoardHeap` and `ShapedHeap` are aliases, so `BoardHeap is MyTrait` doesn't compile. Write
+`HeapOf<S: Storage> is MyTrait`, or if the trait needs one type of board, give it to a record of your own that
+holds the heap. Don't give the trait a method named like one of the heap's, such as `make_empty`, since
+`heap.make_empty()` calls the heap's own, with no warning.
+
+### One heap for several puzzles
+`make_empty()` leaves a heap as good as new, and is far quicker than making another. It's never refused, takes
+no memory and no longer than a sweep, and works inside a parallel job. You needn't drop your links first. Any
+that you still hold are retired, so **read the boards and counts that you want before you empty the heap.**
+examples/several_puzzles.stet shows how.
+
+### Several heaps
+You can have any number of heaps, but **a link is live only in the heap that made it.** Any other heap treats
+it as retired. That refusal rests on chance, since each heap starts its links' addresses at one of 2^62 places,
+at random. A wrong link gets through at most `capacity` times in 2^62, or twice that at a marker, where
+`capacity` is that of the heap that it's given to. That's always less than **one time in 500 million**, however
+often either heap has been swept or emptied. The odds are for each use, so they add up if you keep trying wrong
+links with `is_live`. One that does get through is taken for the heap's own.
+
+In your tests, a fake `Random` that gives two heaps equal or close numbers lets them take each other's links.
+A test with generated inputs gets such numbers by default. If it relies on the refusal, run it
+`with Random = clock.FakeRandom.new()`, and use that one provider for all of its heaps.
+
+A parallel job can't use `Random`, so make the heaps first, and lend one to each job, as
+examples/parallel_jobs.stet does.
+
+### Other languages
+To call the package from Python, C or JavaScript, wrap it in a library of your own. Its `export fn`s can take
+and return a `Direction`, `Side`, `Cell`, `Tile`, `ShapedCell`, `ShapedTile`, `Capacity` or `Refusal`. Pass a
+board as its tiles, and a shape as its sides.
+
+## Speed
+These times are from a busy shared machine, and vary by up to a factor of two. Free slots are found in batches,
+so the odd `add`, `move` or `drop` takes longer than the rest, at worst in proportion to the capacity. The
+average doesn't depend on it.
+
+| Program in bench/ | What it times | Time | Peak memory |
+|-|-|-|-|
+| deep.stet | Solving three boards in 97 million moves, in a heap of 1,024 | 2.9 s | 0.5 MB |
+| wide.stet | Dropping, forking and moving 200,000 links for 400 rounds, in a heap of 2 million | 2.4 s | 18 MB |
+| moves_and_sweep.stet | A 4x4 move in place, and a sweep | 6 ns, and 0.1 ns a slot | |
+| shapes.stet | A move in place, at 5x5 and at 16x16 | 3 ns and 3 ns | |
+| | A copied move in a heap of 2, with its `duplicate` and `drop` | 6 ns and 10 ns | |
+| | A copied move in a heap of a million, with its `duplicate` and its share of the sweeps | 11 ns and 30 ns | 26 MB and 257 MB |
+| emptying.stet | Emptying a heap of a million 16x16 boards, its quickest sweep, and making it | 3 µs, 10 µs and 100 ms | |
+
+## The proofs and tests in detail
 **Proved over any run.** proved.stet starts from a new heap of either kind, and of any shape and
 capacity. It adds boards, sweeps and empties the heap, and reads, duplicates, moves, drops or just forgets
 links, in any order. After every step:
@@ -225,7 +202,7 @@ least about 2^62 addresses, and each sweep or emptying uses up one for each slot
 to 2^32 and any shape from 2x2 to 16x16, so long as there's memory. The heap has that shape and capacity,
 and every slot is free.
 
-**Proved of boards, of both types.**
+**Proved of boards of both types, unless the call panics.**
 - `Shape.of` accepts just 2 to 16 rows and columns. A cell's neighbor is one row or one column away. It
   has one in each direction except over an edge, so a move never wraps round.
 - Every board has each of its shape's tiles once, and `blank` is the cell that has 0.
@@ -241,7 +218,7 @@ and every slot is free.
 - `add` and a move through a shared link each take one free slot, and free none. A move through a
   unique link takes none. `move` counts each kind.
 - `drop` frees a unique link's slot and no other, and changes no board.
-- `sweep` leaves the bit of each link that it keeps as it was.
+- `sweep` leaves each link that it keeps unique or shared, as it was.
 - `make_empty` keeps the shape and capacity, frees every slot, sets each count to 0, and retires every
   link that was live. Only it and a sweep change which links are live.
 - `add`, `tile`, `blank`, `move`, `drop`, `sweep` and `make_empty` don't allocate memory.
@@ -251,24 +228,21 @@ and every slot is free.
 **Where the proofs stop.**
 - The proved runs give a heap only its own links. They cover every first address, so no draw can make a
   heap refuse one of those links.
-- That a heap refuses another's link isn't proved, since it's only very likely. The odds are worked out
-  by hand, from the proved count of draws and the marker's check below. They assume that `Random`'s
-  numbers are uniform and independent.
-- That you can make a board without a panic is only tested. What's proved of `of`, `solved` and
-  `from_board` is what they return.
+- The odds of refusing another heap's link are worked out by hand, from the proved count of draws and the
+  marker's check below. They assume that `Random`'s numbers are uniform and independent.
 - The proofs rely on the compiler to stop you from copying a link, forging one, using one after `drop`, or
   exchanging two sweeps' markers. test/misuse.sh tests that it does.
 - What `sweep_with` keeps is proved for a closure that calls `keep` on any of the live links, in any
-  order and any number of times. It's up to you to keep every link that you'll use again.
+  order and any number of times.
 
 **Checked at run time.** A heap panics if you read, duplicate, move, drop or keep a link that it has
 retired or, within the odds above, that it didn't make. A marker accepts just the addresses that are live
-before its sweep or after it. A heap also panics if it runs out of addresses, or a counter overflows.
-A heap or a board panics if you ask for a cell that the board doesn't have.
+before its sweep or after it. A heap also panics if it runs out of addresses, if a counter overflows, or if
+you ask for a cell that the board doesn't have.
 
 **Only tested.**
-- `Board.solved` has the tiles in order. Boards are equal, and the same in a set, just when their shapes
-  and tiles are. A board prints a row to a line.
+- Making a board doesn't panic, and `Board.solved` has the tiles in order. Boards are equal, and the same
+  in a set, just when their shapes and tiles are. A board prints a row to a line.
 - The counters' totals over a run. Generated runs are compared, after each step, with a model that
   keeps lists of tiles and always copies. So is a long run at each of the 225 shapes.
 - A whole search gets the same boards, refusals and counts in an emptied heap as in a new one. In the
@@ -276,10 +250,10 @@ A heap or a board panics if you ask for a cell that the board doesn't have.
 - Each call refuses another heap's link, and emptying one heap changes nothing in another. Generated runs
   use, sweep, empty and replace three heaps, and ask every heap about every link after each step.
 - A program that imports the package is proved and released with just the grant above. It proves some of
-  the package's claims again, for the code that it builds. The tests try this page's examples, the demo,
+  the package's claims again, for the code that it builds. The tests try the examples, the demo,
   and each call on each kind of heap, both without and with a claim of the caller's own.
 - A library that exports the types under "Other languages" passes `stet check` for each host.
-- bench/deep.stet and bench/wide.stet give the answers that they gave before the heap was tuned.
+- bench/deep.stet and bench/wide.stet give the answers that are recorded in test/searches.sh.
 - The demo's solutions are shortest, against breadth-first searches of several shapes and three of Korf's
   published boards, and it refuses a board that can't be solved. Its reports of progress match the counts
   of a plain recursive search.
@@ -287,3 +261,9 @@ A heap or a board panics if you ask for a cell that the board doesn't have.
 **Neither proved nor tested.** `tile`, `blank` and a move in place touch a few bytes and have no loop, so
 they do no more work on a larger board. The times of that move and of emptying, and the size of a slot,
 are only measured.
+
+## Working on the package
+puzzleheap.stet has the heap and its links, puzzle/ has the basic types, the boards and their two storages, and
+heap/ has the free slots and the `Storage` trait. A module's own tests are beside it. In test/, the .tests files
+try whole heaps as a user would, and the .sh scripts check what needs a built program or a new project. To check
+a change, run `stet prove --thorough`, and then `stet test --thorough --scripts`.

@@ -14,3 +14,8 @@ prove_and_release() {
   stet prove
   stet release
 }
+
+# Prints one of the package's own programs, as it would be written in this project.
+as_importer() {
+  sed 's|^import puzzleheap|import local/puzzleheap|' "$package/$1"
+}

@@ -49,8 +49,6 @@ prove_and_release
 test "$(out/main)" = 1
 
 # The demo, as a user would copy it.
-for file in main.stet solver.stet; do
-  sed 's|^import puzzleheap|import local/puzzleheap|' "$package/demo/$file" > "src/$file"
-done
+for file in main.stet solver.stet; do as_importer "demo/$file" > "src/$file"; done
 prove_and_release
 out/main 2x3 4 5 0 1 2 3 | grep '^solved in 21 moves '

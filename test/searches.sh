@@ -1,6 +1,6 @@
 #!/bin/sh
-# Runs the deep and the wide search in optimized code. The answers are those that the heap gave
-# before it was tuned, when it had a plain stack of free slots and a Bool for each mark.
+# Runs the deep and the wide search in optimized code. The answers come from a simpler heap, with
+# a plain stack of free slots and a Bool for each mark.
 set -e
 
 mkdir -p tmp
