@@ -1,7 +1,8 @@
 // Times a 4x4 heap's moves and its sweep, and panics if it gives a wrong answer. The argument is
 // the capacity of the heap that's filled and swept.
 import puzzleheap { Board, BoardHeap, Capacity, Link }
-import ./timing { Report, move_count, read_capacity, since, time_shared_moves, time_unique_moves }
+import ./move_loops { move_count, time_shared_moves, time_unique_moves }
+import ./timing { Report, read_capacity, since }
 
 const report = Report { label_width: 25, unit: :ns, shows_count: true }
 

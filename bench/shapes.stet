@@ -1,7 +1,8 @@
 // Times heaps of square boards, and panics if one gives a wrong answer. The arguments are the
 // boards' sides, such as `5 16`.
 import puzzleheap { Link, Shape, ShapedBoard, ShapedHeap }
-import ./timing { Report, lap, move_count, since, time_shared_moves, time_unique_moves }
+import ./move_loops { lap, move_count, time_shared_moves, time_unique_moves }
+import ./timing { Report, since }
 
 const report = Report { label_width: 37, unit: :ns }
 const large_capacity = 1 << 20

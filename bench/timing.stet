@@ -1,34 +1,5 @@
-// What the benchmarks that time single calls have in common.
-import puzzleheap { Capacity, Direction, HeapOf, Storage }
-
-// The blank goes around the bottom right corner. Three laps put every tile back.
-pub const lap: [Direction; 4] = [:up, :left, :down, :right]
-pub const move_count = 60_000_000
-
-// The heap needs one free slot.
-pub fn time_unique_moves<S: Storage>(take heap: HeapOf<S>, solved: S.Board) -> Duration {
-  var link = heap.add(solved)
-  start = Clock.monotonic()
-  for n in 0..move_count { heap.move(edit link, lap[n % 4]) }
-  elapsed = since(start)
-  if heap.board(link) != solved { panic("the moves went wrong") }
-  elapsed
-}
-
-// Each move comes with a duplicate and a drop. The heap needs two free slots.
-pub fn time_shared_moves<S: Storage>(take heap: HeapOf<S>, solved: S.Board) -> Duration {
-  var parent = heap.add(solved)
-  start = Clock.monotonic()
-  for n in 0..move_count {
-    var child = heap.duplicate(edit parent)
-    heap.move(edit child, lap[n % 2])
-    heap.drop(child)
-  }
-
-  elapsed = since(start)
-  if heap.board(parent) != solved { panic("a copy changed its parent") }
-  elapsed
-}
+// How the benchmarks that time single calls read their argument, and print their times.
+import puzzleheap { Capacity }
 
 pub fn since(start: MonotonicTime) -> Duration { Clock.monotonic() - start }
 
